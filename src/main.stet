@@ -1,0 +1,54 @@
+// A service that checks the reading frames of gene models. Any number of copies can share the
+// database. NOTES.md lists the rules that must always hold, and README.md says what checks each.
+
+import cores
+import settings
+import system
+import server/config
+import server/db { Db }
+import server/http
+import server/members
+import server/members_sql
+import server/session { Sessions }
+import server/session_sql
+import ./database { accounts }
+import ./sessions
+
+// The library knows a role by its number. Everyone else has 0.
+const admin_role = 1
+
+fn add_routes(edit router: http.Router<Text>) {
+  sessions.add_routes(edit router)
+  router.health("/healthz", () => true)
+}
+
+fn main() {
+  system.private_file_modes()
+  host = settings.host("HOST") else "127.0.0.1"
+  port = settings.port("PORT") else 8080
+  http_config = http.Config { max_body: 65_536, staff_role: admin_role }
+
+  // Check the settings first, since a migration can't be undone.
+  http_config.validate(host)
+
+  // Transactions behave as if they ran one at a time, so what a handler has checked is still true
+  // when it commits.
+  var opened = db.open_from_settings(db.all_serializable())
+  opened.migrate<database.Migrations>()
+  with Db = opened {
+    members.add_admin_from_env("ADMIN_NAME", "ADMIN_PASSWORD", accounts, admin_role)
+  }
+
+  cores.each(config.core_count(port), _ => {
+    with Db = opened, Sessions = session_sql.in_db() {
+      http.serve(
+        host,
+        port,
+        http_config,
+        request => members_sql.identify_caller(request, accounts),
+        http.json_errors,
+        add_routes,
+      )
+    }
+  })
+}
