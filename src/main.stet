@@ -12,12 +12,14 @@ import server/members_sql
 import server/session { Sessions }
 import server/session_sql
 import ./database { accounts }
+import ./people
 import ./sessions
 
 // The library knows a role by its number. Everyone else has 0.
 const admin_role = 1
 
 fn add_routes(edit router: http.Router<Text>) {
+  people.add_routes(edit router)
   sessions.add_routes(edit router)
   router.health("/healthz", () => true)
 }
