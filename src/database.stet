@@ -2,10 +2,13 @@
 import server/db
 import server/idempotency_sql
 import server/jobs_sql
+import server/members
 import server/members_sql
 import server/session_sql
 
-pub const accounts: members_sql.Accounts = members_sql.Accounts {}
+pub const accounts: members_sql.Accounts = members_sql.Accounts {
+  options: members.Options { record_devices: true },
+}
 
 pub type Migrations {}
 
