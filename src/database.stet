@@ -1,9 +1,11 @@
 // The tables, and how accounts are kept in them.
 import server/db
+import server/db_rules
 import server/idempotency_sql
 import server/jobs_sql
 import server/members
 import server/members_sql
+import server/owned
 import server/session_sql
 
 pub const accounts: members_sql.Accounts = members_sql.Accounts {
@@ -22,5 +24,13 @@ pub Migrations is db.Schema {
     members_sql.create_table,
     session_sql.create_table,
     members_sql.create_reset_table,
+    owned.create_memberships_table,
+    db.step("create_project", "create table project (id text primary key, name text not null)"),
+    db_rules.always(
+      "project_has_curator",
+      "project",
+      "exists (select 1 from st_seat where tenant = project.id and role = 'curator')",
+      message: "A project needs a curator.",
+    ),
   ]
 }

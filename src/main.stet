@@ -13,6 +13,7 @@ import server/session { Sessions }
 import server/session_sql
 import ./database { accounts }
 import ./people
+import ./projects
 import ./sessions
 
 // The library knows a role by its number. Everyone else has 0.
@@ -21,6 +22,7 @@ const admin_role = 1
 fn add_routes(edit router: http.Router<Text>) {
   people.add_routes(edit router)
   sessions.add_routes(edit router)
+  projects.add_routes(edit router)
   router.health("/healthz", () => true)
 }
 

@@ -1,0 +1,79 @@
+// Who is calling, and which rows they may reach. A statement takes each table from one of these
+// functions, and the library adds the project's condition, so a handler can't forget it.
+
+import error
+import json { Json }
+import sql { Row }
+import server/auth
+import server/db { Tx }
+import server/http { SignedIn }
+import server/members_sql { MemberName }
+import server/owned
+import server/row_ids
+import server/tables { Admits, OfTenant }
+import server/verbs
+
+// ## Callers
+// A role is held in one project. Whoever isn't in the path's project gets 404.
+
+pub type Role = annotator | curator
+pub Role is Json
+pub Role is Row
+
+pub data Seat is Row { role: Role }
+pub type Seats = tables.Seats<Seat>
+
+data InProject { project: Text }
+
+pub check Member { project: owned.Tenant, me: auth.Owner }
+
+pub Member is verbs.Caller<Text> {
+  checks = ["member"]
+  fn admit(take by: SignedIn<Text>, given: InProject, edit tx: Tx) -> Member {
+    (project, _) = Seats.admit_in(edit tx, by.owner(), given.project)
+    Member { project, me: by.owner() }
+  }
+}
+
+pub check Curator { project: owned.Tenant }
+
+pub Curator is verbs.Caller<Text> {
+  checks = ["member", "curator"]
+  fn admit(take by: SignedIn<Text>, given: InProject, edit tx: Tx) -> Curator {
+    // Without the lock, curators couldn't change their own membership.
+    (project, seat) = Seats.admit_in(edit tx, by.owner(), given.project, lock: true)
+    if seat.role is not :curator { fail error.forbidden() }
+    Curator { project }
+  }
+}
+
+// ## Projects and their members
+
+pub type Projects {}
+
+Projects is OfTenant {
+  name = "project"
+  tenant_column = "id"
+}
+
+pub Projects is row_ids.Table {
+  fn column() -> row_ids.Column { Projects.whole().ids_in("id") }
+}
+
+// Returns the place for the row of a new project, whose first curator is the caller.
+pub fn found_project(edit tx: Tx, caller: SignedIn<Text>) -> sql.Writable<Projects> {
+  Projects.writable(owned.create_tenant(edit tx, caller.owner(), Role.curator.name))
+}
+
+pub fn own_projects(caller: SignedIn<Text>) -> sql.Rows<Projects> {
+  Projects.readable_in(Seats.tenants_of(caller.owner()))
+}
+
+pub fn own_seats(caller: SignedIn<Text>) -> sql.Rows<Seats> { Seats.rows_naming(caller.owner()) }
+
+pub fn seats(member: Member) -> sql.Rows<Seats> { Seats.readable(member.project) }
+
+pub fn editable_seats(curator: Curator) -> sql.Writable<Seats> { Seats.writable(curator.project) }
+
+// Every account's name. They aren't secret among colleagues, since a curator adds people by name.
+pub fn names() -> sql.Rows<MemberName> { members_sql.member_names() }

@@ -1,0 +1,71 @@
+// Projects, and who belongs to each.
+import error
+import json { Json }
+import sql { Row }
+import server/db { Page, Tx }
+import server/http { Created, SignedIn }
+import server/owned
+import server/row
+import server/row_ids { Id }
+import server/verbs { Verbs }
+import ./access { Curator, Member, Projects, Role }
+
+pub fn add_routes(edit router: http.Router<Text>) {
+  router.change("POST /projects", add_project)
+  router.query("GET /projects", list_projects)
+  router.query("GET /projects/:project/members", list_members)
+  router.change("PUT /projects/:project/members/:name", set_member)
+  router.change("DELETE /projects/:project/members/:name", remove_member)
+}
+
+type ProjectName = Text where 1 <= it.char_count() <= 200
+data NewProject is Json { name: ProjectName }
+data Project is Json, Row { id: Id<Projects>, name: Text, role: Role }
+
+fn add_project(caller: SignedIn<Text>, edit tx: Tx, new: NewProject) -> Created<Project> {
+  projects = access.found_project(edit tx, caller)
+  id = tx.execute_one<Id<Projects>>(
+    "insert into {projects} (name) values ({new.name}) returning id"
+  )
+  Created(Project { id: row.required(id), name: new.name, role: :curator })
+}
+
+fn list_projects(caller: SignedIn<Text>, edit tx: Tx, paging: owned.Wanted<100>) -> Page<Project> {
+  rows: sql.Rows<Project> = """
+    select project.id, project.name, seat.role
+    from {access.own_projects(caller)} project
+    join {access.own_seats(caller)} seat on seat.tenant = project.id
+    """
+  tx.page<Project>(rows, "name, id", paging.page())
+}
+
+data Colleague is Json, Row { name: Text, role: Role }
+
+fn list_members(member: Member, edit tx: Tx, paging: owned.Wanted<100>) -> Page<Colleague> {
+  rows: sql.Rows<Colleague> = """
+    select account.name, seat.role
+    from {access.seats(member)} seat join {access.names()} account on account.id = seat.who
+    """
+  tx.page<Colleague>(rows, "name", paging.page())
+}
+
+fn account_id(edit tx: Tx, name: Str) -> Text {
+  tx.one<Text>("select id from {access.names()} where name = {name}")
+    else fail error.not_found("nobody has that name")
+}
+
+data NewRole is Json { role: Role }
+
+// Here and below, the database refuses to leave a project without a curator.
+fn set_member(curator: Curator, edit tx: Tx, name: Str, new: NewRole) {
+  who = account_id(edit tx, name)
+  tx.execute("""
+    insert into {access.editable_seats(curator)} (who, role) values ({who}, {new.role})
+    on conflict (tenant, who) do update set role = excluded.role
+    """)
+}
+
+fn remove_member(curator: Curator, edit tx: Tx, name: Str) {
+  who = account_id(edit tx, name)
+  tx.must_change("delete from {access.editable_seats(curator)} where who = {who}")
+}

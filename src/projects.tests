@@ -1,0 +1,64 @@
+import tasks
+import server/scenarios { Reply, TestClient }
+import ./main { with_server }
+import ./people { joined }
+
+with scenarios
+
+// Returns the new project's path.
+pub fn new_project(curator: TestClient, name: Str = "Wheat") -> Text {
+  "/projects/{curator.post("/projects", json.object().put("name", name).finish()).text_at("id")}"
+}
+
+pub fn give_role(curator: TestClient, project: Str, name: Str, role: Role) -> Reply {
+  curator.put("{project}/members/{name}", json.encode(NewRole { role }))
+}
+
+// Returns someone who has a new account, and this role in the project.
+pub fn recruited(curator: TestClient, project: Str, name: Str, role: Role) -> TestClient {
+  client = joined(name)
+  expect give_role(curator, project, name, role).status() == 204
+  client
+}
+
+test "whoever starts a project curates it, and adds and removes its members" {
+  with_server(() => {
+    cy = joined("cy")
+    project = new_project(cy)
+    ann = recruited(cy, project, "ann", :annotator)
+    expect ann.get("{project}/members").json_at("items")
+      == `[{"name":"ann","role":"annotator"},{"name":"cy","role":"curator"}]`
+    expect ann.get("/projects").text_at("items.0.role") == "annotator"
+    expect give_role(cy, project, "nobody", :annotator).status() == 404
+
+    expect cy.delete("{project}/members/ann").status() == 204
+    expect ann.get("{project}/members").status() == 404
+    expect ann.get("/projects").int_at("items.size") == 0
+  })
+}
+
+test "neither an annotator nor an outsider changes a project's members" {
+  with_server(() => {
+    (cy, outsider) = (joined("cy"), joined("out"))
+    project = new_project(cy)
+    ann = recruited(cy, project, "ann", :annotator)
+    expect give_role(ann, project, "ann", :curator).status() == 403
+    expect ann.delete("{project}/members/cy").status() == 403
+    expect give_role(outsider, project, "out", :curator).status() == 404
+  })
+}
+
+test "a project keeps a curator, even if two leave at once" {
+  with_server(() => {
+    cy = joined("cy")
+    project = new_project(cy)
+    expect give_role(cy, project, "cy", :annotator).status() == 409
+
+    curators = [cy, recruited(cy, project, "di", :curator)]
+    statuses = simulate(only: [], () => {
+      tasks.map_index(2, i => curators[i].delete("{project}/members/{curators[i].name}").status())
+    })
+
+    expect statuses.sorted() == [204, 409]
+  })
+}
