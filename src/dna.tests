@@ -1,0 +1,17 @@
+expect read_fasta(">chr1 a description\r\nacgT\r\n\r\nNNry \r\n") == "ACGTNNRY".bytes
+expect read_fasta("ACGT") == "ACGT".bytes
+
+test "anything but one sequence of bases is refused" {
+  expect read_fasta(each("", "\n", ">chr1\n")) fails :no_bases
+  expect read_fasta(">chr1\nACGT\nAC{each("U", "-", " ", "*", "é")}T") fails :not_a_base(3)
+  expect read_fasta(">chr1\nACGT\n>chr2\nACGT") fails :second_sequence(3)
+  expect read_fasta(each(">chr1\n>chr2\nACGT", "ACGT\n>chr2\nACGT")) fails :second_sequence(2)
+}
+
+test "any bytes are refused, or read as bases" (text: List<u8>) {
+  bases = read_fasta(text) catch _ { return }
+  expect bases.all(base => "ACGTRYSWKMBDHVN".bytes.has(base))
+}
+
+expect reverse_complement("ATGCC") == "GGCAT".bytes
+expect reverse_complement("RYSWKMBDHVN") == "NBDHVKMWSRY".bytes
