@@ -6,7 +6,7 @@ import json { Json }
 import sql { Row }
 import server/auth
 import server/db { Tx }
-import server/http { SignedIn }
+import server/http { SignedIn, Staff }
 import server/members_sql { MemberName }
 import server/owned
 import server/row_ids
@@ -77,3 +77,15 @@ pub fn editable_seats(curator: Curator) -> sql.Writable<Seats> { Seats.writable(
 
 // Every account's name. They aren't secret among colleagues, since a curator adds people by name.
 pub fn names() -> sql.Rows<MemberName> { members_sql.member_names() }
+
+// ## References
+// Anyone who is signed in may read them, and only the admin adds to them.
+
+pub type References {}
+References is tables.Shared { name = "reference" }
+
+pub fn references() -> sql.Rows<References> { References.rows().read_only() }
+
+pub fn editable_references(_: Staff<Text>) -> sql.Writable<References, sql.Everyone> {
+  References.rows()
+}

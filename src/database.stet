@@ -32,5 +32,20 @@ pub Migrations is db.Schema {
       "exists (select 1 from st_seat where tenant = project.id and role = 'curator')",
       message: "A project needs a curator.",
     ),
+    // External storage is uncompressed, so Postgres reads an exon without the rest of its sequence.
+    db.step(
+      "create_reference",
+      """
+        create table reference (
+          name text not null,
+          version bigint not null,
+          bases bytea not null,
+          length bigint not null generated always as (length(bases)) stored,
+          md5 text not null generated always as (md5(bases)) stored,
+          primary key (name, version));
+        alter table reference alter column bases set storage external
+        """,
+    ),
+    db_rules.on_update("reference_is_final", "reference", "false"),
   ]
 }

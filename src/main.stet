@@ -14,6 +14,7 @@ import server/session_sql
 import ./database { accounts }
 import ./people
 import ./projects
+import ./references
 import ./sessions
 
 // The library knows a role by its number. Everyone else has 0.
@@ -23,6 +24,7 @@ fn add_routes(edit router: http.Router<Text>) {
   people.add_routes(edit router)
   sessions.add_routes(edit router)
   projects.add_routes(edit router)
+  references.add_routes(edit router)
   router.health("/healthz", () => true)
 }
 

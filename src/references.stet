@@ -1,0 +1,59 @@
+// Reference sequences, which every project shares. An update is a new version, and a version never
+// changes once it's stored.
+import error
+import json { Json }
+import sql { Row }
+import server/db { Page }
+import server/http { Created, Request, SignedIn, Staff }
+import server/owned
+import server/verbs { Verbs }
+import ./access
+import ./dna
+
+// The longest human chromosome is 253 MB of FASTA.
+const upload_limits = http.Options {
+  max_body: 300_000_000,
+  memory: 2 << 30,
+  cpu: 5s,
+  time_limit: 10m,
+}
+
+pub fn add_routes(edit router: http.Router<Text>) {
+  router.read("GET /references", list_versions)
+  router.with(upload_limits, group => group.write("PUT /references/:name/:version", add_version))
+}
+
+pub type ReferenceName = Text where 1 <= it.char_count() <= 200
+pub type Version = Int where it >= 1
+
+data Listing is Json, Row { name: Text, version: Int, length: Int, md5: Text }
+
+fn list_versions(_: SignedIn<Text>, paging: owned.Wanted<100>) -> Page<Listing> {
+  db.page<Listing>(access.references(), "name, version", paging.page())
+}
+
+fn read_bases(fasta: [u8]) -> List<u8> {
+  dna.read_fasta(fasta) catch e {
+    fail match e {
+      :no_bases => error.bad_request("The sequence has no bases.")
+      :not_a_base(line) => error.bad_request("Line {line} has something that isn't a base.")
+      :second_sequence(line) => error.bad_request("Line {line} begins a second sequence.")
+    }
+  }
+}
+
+fn add_version(
+  admin: Staff<Text>,
+  request: Request,
+  name: ReferenceName,
+  version: Version,
+  fasta: http.Body,
+) -> Created<Listing> {
+  bases = request.compute(() => Frozen.of(read_bases(fasta.bytes)))
+  added = db.transaction(tx => tx.execute_one<Listing>("""
+    insert into {access.editable_references(admin)} (name, version, bases)
+    values ({name}, {version}, {bases[..]})
+    on conflict (name, version) do nothing returning name, version, length, md5
+    """))
+  Created(added else fail error.conflict("That version exists already.", code: "version_exists"))
+}
