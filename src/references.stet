@@ -10,9 +10,9 @@ import server/verbs { Verbs }
 import ./access
 import ./dna
 
-// The longest human chromosome is 253 MB of FASTA.
+// The longest human chromosome is 253 MB of FASTA, and one statement can send at most 256 MB.
 const upload_limits = http.Options {
-  max_body: 300_000_000,
+  max_body: 256_000_000,
   memory: 2 << 30,
   cpu: 5s,
   time_limit: 10m,
