@@ -89,3 +89,28 @@ pub fn references() -> sql.Rows<References> { References.rows().read_only() }
 pub fn editable_references(_: Staff<Text>) -> sql.Writable<References, sql.Everyone> {
   References.rows()
 }
+
+// ## Models
+
+pub type Models {}
+
+// No statement may change what was submitted, or its verdict on the version that it names.
+Models is OfTenant {
+  name = "model"
+  tenant_column = "project"
+  fixed = ["annotator_id", "gene", "reference", "version", "exons", "status", "rejection"]
+}
+
+pub fn own_models(member: Member) -> sql.Writable<Models> {
+  Models.writable(member.project).restrict_to("annotator_id = {member.me.id}")
+}
+
+pub fn Member.account(self) -> auth.Owner { @me }
+
+// In the projects that someone belongs to now, they see their own models, and everyone's where
+// they're a curator. Every route that shows a model reads it through this.
+pub fn visible_models(me: auth.Owner) -> sql.Rows<Models> {
+  curated = Seats.rows_naming(me).where("role = {Role.curator}")
+  Models.readable_in(Seats.tenants_of(me))
+    .where("annotator_id = {me.id} or project in (select tenant from {curated})")
+}

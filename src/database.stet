@@ -47,5 +47,24 @@ pub Migrations is db.Schema {
         """,
     ),
     db_rules.on_update("reference_is_final", "reference", "false"),
+    db.step(
+      "create_model",
+      """
+        create table model (
+          id bigserial primary key,
+          project text not null references project,
+          annotator_id text not null,
+          submitted_at timestamptz not null default now(),
+          gene text not null,
+          reference text not null,
+          version bigint not null,
+          exons jsonb not null,
+          status text not null,
+          rejection jsonb,
+          foreign key (reference, version) references reference,
+          constraint accepted_without_error check ((status = 'accepted') = (rejection is null)));
+        create index model_by_project on model (project, id)
+        """,
+    ),
   ]
 }

@@ -12,6 +12,7 @@ import server/members_sql
 import server/session { Sessions }
 import server/session_sql
 import ./database { accounts }
+import ./models
 import ./people
 import ./projects
 import ./references
@@ -25,6 +26,7 @@ fn add_routes(edit router: http.Router<Text>) {
   sessions.add_routes(edit router)
   projects.add_routes(edit router)
   references.add_routes(edit router)
+  models.add_routes(edit router)
   router.health("/healthz", () => true)
 }
 

@@ -3,12 +3,14 @@
 import error
 import json { Json }
 import sql { Row }
-import server/db { Page }
+import server/db { Page, Tx }
 import server/http { Created, Request, SignedIn, Staff }
 import server/owned
 import server/verbs { Verbs }
 import ./access
 import ./dna
+import ./transcript { Transcript }
+import ./verdict { Excerpt, Verdict }
 
 // The longest human chromosome is 253 MB of FASTA, and one statement can send at most 256 MB.
 const upload_limits = http.Options {
@@ -56,4 +58,17 @@ fn add_version(
     on conflict (name, version) do nothing returning name, version, length, md5
     """))
   Created(added else fail error.conflict("That version exists already.", code: "version_exists"))
+}
+
+// Checks a model against one version of a reference. Returns none if there's no such version.
+pub fn check_model(edit tx: Tx, model: Transcript, name: Str, version: Int) -> Verdict? {
+  starts = model.exons.map(exon => Int(exon.start))
+  lengths = model.exons.map(exon => exon.length())
+  excerpt = try tx.one<Excerpt>("""
+    select version, length, coalesce((
+      select string_agg(substring(reference.bases from exon.start for exon.size), '' order by exon.start)
+      from unnest({starts}::int[], {lengths}::int[]) as exon (start, size)), '') as bases
+    from {access.references()} where name = {name} and version = {version}
+    """)
+  verdict.judge(model, excerpt)
 }

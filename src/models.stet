@@ -1,0 +1,96 @@
+// Submitting a model, and reading it back. A model is never edited: a revision is a new one.
+import error
+import format { Flat }
+import json { AsText, Json }
+import sql { Row }
+import server/auth
+import server/db { Tx }
+import server/http { Created, SignedIn }
+import server/row
+import server/verbs { Verbs }
+import ./access { Member }
+import ./references { ReferenceName, Version }
+import ./transcript { Exon, Transcript }
+import ./verdict { Rejection, Status }
+
+// Titin has 363 exons and about 108,000 coding bases.
+const max_exons = 5_000
+const max_coding_length = 1_000_000
+
+pub fn add_routes(edit router: http.Router<Text>) {
+  router.with(http.Options { max_body: 1 << 20 }, group => {
+    group.change_then("POST /projects/:project/models", submit, show_submitted)
+  })
+
+  router.query("GET /models/:id", show)
+}
+
+type Gene = Text where 1 <= it.char_count() <= 200
+type Exons = List<Exon> where it.size <= max_exons
+
+data Submission is Json { gene: Gene, reference: ReferenceName, version: Version, exons: Exons }
+
+fn read_transcript(exons: [Exon]) -> Transcript {
+  model = Transcript(exons) catch e {
+    fail error.bad_request(match e {
+      :no_exons => "A model needs an exon."
+      :mixed_strands => "The exons have to be on one strand."
+      :overlap(position) => "Two exons overlap at position {position}."
+    })
+  }
+
+  if model.coding_length() > max_coding_length {
+    fail error.bad_request("A model may have at most {max_coding_length} coding bases.")
+  }
+
+  model
+}
+
+// A rejected model is saved too, so that curators can find it.
+fn submit(member: Member, edit tx: Tx, new: Submission) -> http.Noted<db.NoNote, Int> {
+  model = read_transcript(new.exons)
+  checked = references.check_model(edit tx, model, new.reference, new.version)
+    else fail error.bad_request("There's no such version of that reference.", code: "no_reference")
+
+  id = tx.execute_one<Int>("""
+    insert into {access.own_models(member)}
+      (annotator_id, gene, reference, version, exons, status, rejection)
+    values ({member.account().id}, {new.gene}, {new.reference}, {checked.version},
+      {AsText(model.exons)}, {checked.status}, {checked.rejection.map(why => AsText(why))})
+    returning id
+    """)
+  http.Noted { note: (), reply: row.required(id) }
+}
+
+// All of a model but its exons.
+pub data Summary is Json, Row {
+  id: Int,
+  project: Text,
+  gene: Text,
+  annotator: Text,
+  submitted_at: Moment,
+  reference: Text,
+  version: Int,
+  status: Status,
+  rejection: AsText<Rejection>?,
+}
+
+data Model is Json { summary: Flat<Summary>, exons: List<Exon> }
+data ModelRow is Row { summary: Summary, exons: AsText<List<Exon>> }
+
+fn find(edit tx: Tx, me: auth.Owner, id: Int) -> Model? {
+  found = try tx.one<ModelRow>("""
+    select model.*, account.name as annotator
+    from {access.visible_models(me)} join {access.names()} account on account.id = model.annotator_id
+    where model.id = {id}
+    """)
+  Model { summary: Flat(found.summary), exons: found.exons.value }
+}
+
+fn show_submitted(member: Member, edit tx: Tx, id: Int) -> Created<Model>? {
+  Created(try find(edit tx, member.account(), id))
+}
+
+fn show(caller: SignedIn<Text>, edit tx: Tx, id: Int) -> Model {
+  error.found(find(edit tx, caller.owner(), id))
+}
