@@ -66,5 +66,6 @@ pub Migrations is db.Schema {
         create index model_by_project on model (project, id)
         """,
     ),
+    db.step("index_model_by_gene", "create index model_by_gene on model (gene, id)"),
   ]
 }

@@ -16,6 +16,7 @@ import ./models
 import ./people
 import ./projects
 import ./references
+import ./search
 import ./sessions
 
 // The library knows a role by its number. Everyone else has 0.
@@ -27,6 +28,7 @@ fn add_routes(edit router: http.Router<Text>) {
   projects.add_routes(edit router)
   references.add_routes(edit router)
   models.add_routes(edit router)
+  search.add_routes(edit router)
   router.health("/healthz", () => true)
 }
 

@@ -1,0 +1,75 @@
+// Searching submissions. The rows come from `access.visible_models`, and a search only narrows
+// them.
+import filters { Filter }
+import sql { Row }
+import server/auth
+import server/db { Page }
+import server/db_query { column }
+import server/http { SignedIn }
+import server/owned
+import server/verbs { Verbs }
+import ./access
+import ./models { Summary }
+import ./verdict { ErrorKind, Status }
+
+pub fn add_routes(edit router: http.Router<Text>) { router.read("GET /models", search_models) }
+
+// A model has to match each one that's given.
+data Search is http.Query {
+  project: Text? = none,
+  gene: Text? = none,
+  annotator: Text? = none,
+  status: Status? = none,
+  error: ErrorKind? = none,
+}
+
+fn Search.filter(self) -> Filter {
+  wanted: List<(Str, Str?)> = [
+    ("project", @project),
+    ("gene", @gene),
+    ("annotator", @annotator),
+    ("status", @status?.name),
+    ("error", @error?.name),
+  ]
+
+  :all_of(wanted.filter_map(((field, value)) => filters.compare(field, :equal, :text(try value))))
+}
+
+data Searchable is Row { summary: Summary, error: Text? }
+
+// db_query has no kind for JSON, so that's passed through as text.
+fn searchable_models(me: auth.Owner) -> db_query.Table {
+  rows: sql.Rows<Searchable> = """
+    select model.id, project, gene, account.name as annotator, submitted_at, reference, version,
+      status, rejection::text, rejection ->> 'kind' as error
+    from {access.visible_models(me)} join {access.names()} account on account.id = model.annotator_id
+    """
+
+  db_query.table(
+    rows,
+    fields: [
+      column("id", :int),
+      column("project", :text),
+      column("gene", :text),
+      column("annotator", :text),
+      column("submitted_at", :time),
+      column("reference", :text),
+      column("version", :int),
+      column("status", :text),
+      column("rejection", :text),
+      column("error", :text),
+    ],
+    rule: filters.everything(),
+  )
+}
+
+fn search_models(
+  caller: SignedIn<Text>,
+  search: Search,
+  paging: owned.Wanted<100>,
+) -> Page<Summary> {
+  newest_first = [filters.Sort { path: ["id"], descending: true }]
+  query =
+    db_query.build("models", search.filter(), newest_first, _ => searchable_models(caller.owner()))
+  query.page<Summary>(paging.page())
+}
