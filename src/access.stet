@@ -114,3 +114,6 @@ pub fn visible_models(me: auth.Owner) -> sql.Rows<Models> {
   Models.readable_in(Seats.tenants_of(me))
     .where("annotator_id = {me.id} or project in (select tenant from {curated})")
 }
+
+// Every project's, with no caller. package.stet lets only rechecks.stet call this.
+pub fn models_for_recheck() -> sql.Writable<Models, sql.Everyone> { Models.whole().shared() }

@@ -67,5 +67,15 @@ pub Migrations is db.Schema {
         """,
     ),
     db.step("index_model_by_gene", "create index model_by_gene on model (gene, id)"),
+    // `recheck` is the latest verdict on a version that's newer than the one the model names.
+    db.step(
+      "add_model_recheck",
+      """
+        alter table model add column recheck jsonb;
+        alter table model add column checked_version bigint not null
+          generated always as (coalesce((recheck ->> 'version')::bigint, version)) stored;
+        create index model_by_checked_version on model (reference, checked_version)
+        """,
+    ),
   ]
 }

@@ -4,6 +4,7 @@
 import cores
 import settings
 import system
+import zone { Zone }
 import server/config
 import server/db { Db }
 import server/http
@@ -15,6 +16,7 @@ import ./database { accounts }
 import ./models
 import ./people
 import ./projects
+import ./rechecks
 import ./references
 import ./search
 import ./sessions
@@ -22,13 +24,15 @@ import ./sessions
 // The library knows a role by its number. Everyone else has 0.
 const admin_role = 1
 
-fn add_routes(edit router: http.Router<Text>) {
+fn add_routes(edit router: http.Router<Text>, local: Zone) {
   people.add_routes(edit router)
   sessions.add_routes(edit router)
   projects.add_routes(edit router)
   references.add_routes(edit router)
   models.add_routes(edit router)
   search.add_routes(edit router)
+  router.background(() => rechecks.start_each_night(local))
+  router.background(rechecks.run_batches)
   router.health("/healthz", () => true)
 }
 
@@ -36,6 +40,7 @@ fn main() {
   system.private_file_modes()
   host = settings.host("HOST") else "127.0.0.1"
   port = settings.port("PORT") else 8080
+  local = zone.local(system.time_zone())
   http_config = http.Config { max_body: 65_536, staff_role: admin_role }
 
   // Check the settings first, since a migration can't be undone.
@@ -57,7 +62,7 @@ fn main() {
         http_config,
         request => members_sql.identify_caller(request, accounts),
         http.json_errors,
-        add_routes,
+        router => add_routes(edit router, local),
       )
     }
   })

@@ -11,7 +11,7 @@ import server/verbs { Verbs }
 import ./access { Member }
 import ./references { ReferenceName, Version }
 import ./transcript { Exon, Transcript }
-import ./verdict { Rejection, Status }
+import ./verdict { Rejection, Status, Verdict }
 
 // Titin has 363 exons and about 108,000 coding bases.
 const max_exons = 5_000
@@ -73,6 +73,7 @@ pub data Summary is Json, Row {
   version: Int,
   status: Status,
   rejection: AsText<Rejection>?,
+  recheck: AsText<Verdict>?,
 }
 
 data Model is Json { summary: Flat<Summary>, exons: List<Exon> }

@@ -21,6 +21,8 @@ data Search is http.Query {
   annotator: Text? = none,
   status: Status? = none,
   error: ErrorKind? = none,
+  recheck_status: Status? = none,
+  recheck_error: ErrorKind? = none,
 }
 
 fn Search.filter(self) -> Filter {
@@ -30,18 +32,26 @@ fn Search.filter(self) -> Filter {
     ("annotator", @annotator),
     ("status", @status?.name),
     ("error", @error?.name),
+    ("recheck_status", @recheck_status?.name),
+    ("recheck_error", @recheck_error?.name),
   ]
 
   :all_of(wanted.filter_map(((field, value)) => filters.compare(field, :equal, :text(try value))))
 }
 
-data Searchable is Row { summary: Summary, error: Text? }
+data Searchable is Row {
+  summary: Summary,
+  error: Text?,
+  recheck_status: Text?,
+  recheck_error: Text?,
+}
 
 // db_query has no kind for JSON, so that's passed through as text.
 fn searchable_models(me: auth.Owner) -> db_query.Table {
   rows: sql.Rows<Searchable> = """
     select model.id, project, gene, account.name as annotator, submitted_at, reference, version,
-      status, rejection::text, rejection ->> 'kind' as error
+      status, rejection::text, rejection ->> 'kind' as error, recheck::text,
+      recheck ->> 'status' as recheck_status, recheck -> 'rejection' ->> 'kind' as recheck_error
     from {access.visible_models(me)} join {access.names()} account on account.id = model.annotator_id
     """
 
@@ -58,6 +68,9 @@ fn searchable_models(me: auth.Owner) -> db_query.Table {
       column("status", :text),
       column("rejection", :text),
       column("error", :text),
+      column("recheck", :text),
+      column("recheck_status", :text),
+      column("recheck_error", :text),
     ],
     rule: filters.everything(),
   )

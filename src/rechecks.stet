@@ -1,0 +1,76 @@
+// Each night, every model that's behind its reference is checked against the newest version. Being
+// behind is a fact about a model's row, so one that a night misses is found on the next.
+import json { AsText }
+import sql { Row }
+import zone { Zone }
+import server/db { Tx }
+import server/jobs
+import server/jobs_sql
+import server/row
+import ./access
+import ./references
+import ./transcript { Exon, Transcript }
+import ./verdict { Verdict }
+
+const hour_of_night = 2
+const batch_size = 50
+
+// A job rechecks one batch, and its owner is the reference's name.
+data Batches {}
+Batches is jobs_sql.Queue<Text> { name = "rechecks" }
+
+pub fn start_each_night(local: Zone) {
+  jobs_sql.daily("start rechecks", local, queue_updated, hour: hour_of_night)
+}
+
+fn queue_updated(edit tx: Tx) {
+  updated = tx.all<Text>("""
+    select name
+    from (select name, max(version) as version from {access.references()} group by name) newest
+    where exists (
+      select 1 from {access.models_for_recheck()}
+      where model.reference = newest.name and model.checked_version < newest.version)
+    """)
+  for reference in updated {
+    if Batches {}.count_for(edit tx, reference) == 0 { Batches {}.add(edit tx, reference, "") }
+  }
+}
+
+pub fn run_batches() { Batches {}.run(:exact, try_batch, save_batch) }
+
+fn try_batch(reference: Text, _: jobs.Job<Text>) -> List<Rechecked> {
+  db.snapshot(tx => check_batch(edit tx, reference))
+}
+
+data Behind is Row { id: Int, exons: AsText<List<Exon>> }
+data Rechecked { id: Int, verdict: Verdict }
+
+fn check_batch(edit tx: Tx, reference: Str) -> List<Rechecked> {
+  newest = row.required(
+    tx.one<Int>(
+      "select version from {access.references()} where name = {reference} order by version desc limit 1"
+    )
+  )
+  batch = tx.all<Behind>("""
+    select id, exons from {access.models_for_recheck()}
+    where reference = {reference} and checked_version < {newest} limit {batch_size}
+    """)
+
+  batch.map(behind => {
+    model = Transcript(behind.exons.value) catch _ { panic("a saved model's exons are valid") }
+    verdict = row.required(references.check_model(edit tx, model, reference, newest))
+    Rechecked { id: behind.id, verdict }
+  })
+}
+
+// The next batch's job is saved with this one's verdicts, so a crash loses neither.
+fn save_batch(reference: Text, edit tx: Tx, _: Text, batch: List<Rechecked>) {
+  for done in batch {
+    tx.execute("""
+      update {access.models_for_recheck()} set recheck = {AsText(done.verdict)}
+      where id = {done.id} and checked_version < {done.verdict.version}
+      """)
+  }
+
+  if batch.size == batch_size { Batches {}.add(edit tx, reference, "") }
+}

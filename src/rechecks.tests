@@ -1,0 +1,89 @@
+import tasks
+import server/scenarios { becomes_true, day, kill, start, wait }
+import server/test_db
+import ./models { broken, intact, send_model, with_project }
+import ./projects { new_project }
+import ./references { publish }
+import ./search { genes_found }
+
+with scenarios
+
+// Time passes quickest while the server is off.
+fn skip(time: Duration) {
+  kill()
+  wait(time)
+  start([])
+}
+
+fn count_behind(version: Int) -> Int {
+  test_db.rows("select checked_version from model").count(found => found[0] != some("{version}"))
+}
+
+fn expect_rechecked(version: Int) { expect becomes_true(5m, () => count_behind(version) == 0) }
+
+test "an update is rechecked at two at night, and no model's own status changes" {
+  with_project((cy, project) => {
+    publish("chr2", 1, broken)
+    path = "/models/{send_model(cy, project, gene: "spoiled").int_at("id")}"
+    _ = send_model(cy, new_project(cy, "Oats"), gene: "mended", reference: "chr2")
+    publish("chr1", 2, broken)
+    publish("chr2", 2, intact)
+
+    skip(58m)
+    wait(1m)
+    expect count_behind(2) == 2
+    expect_rechecked(2)
+
+    spoiled = cy.get(path)
+    expect spoiled.text_at("status") == "accepted" and spoiled.int_at("version") == 1
+    expect spoiled.int_at("recheck.version") == 2 and spoiled.int_at("recheck.rejection.exon") == 2
+    expect genes_found(cy, "status=accepted&recheck_error=early_stop") == ["spoiled"]
+    expect genes_found(cy, "status=rejected&recheck_status=accepted") == ["mended"]
+  })
+}
+
+test "a recheck uses the highest version, and leaves other models alone" {
+  with_project((cy, project) => {
+    publish("chr1", 3, "ggATGC")
+    publish("chr1", 2, intact)
+    publish("chr2", 3, intact)
+    _ = send_model(cy, project, gene: "old")
+    _ = send_model(cy, project, gene: "current", version: 3)
+    _ = send_model(cy, project, gene: "elsewhere", reference: "chr2", version: 3)
+    skip(1h)
+    expect_rechecked(3)
+    expect genes_found(cy, "recheck_error=outside_reference") == ["old"]
+    expect test_db.rows("select id from model where recheck is not null").size == 1
+
+    publish("chr1", 4, intact)
+    publish("chr2", 4, intact)
+    skip(day * 3)  // The server is down for some nights, and catches up when it starts.
+    expect_rechecked(4)
+    expect genes_found(cy, "recheck_status=accepted") == ["elsewhere", "current", "old"]
+  })
+}
+
+test "no model is missed, when many arrive during an update" {
+  with_project((cy, project) => {
+    _ = tasks.map_index(5, client => {
+      if client == 0 { return publish("chr1", 2, broken) }
+      for _ in 0..batch_size / 2 + 1 { expect send_model(cy, project).status() == 201 }
+    })
+
+    expect count_behind(2) > 2 * batch_size
+    skip(1h)
+    expect_rechecked(2)
+  })
+}
+
+test "a recheck outlasts crashes and lost replies" {
+  set_time_limit(5m)
+  with_project((cy, project) => {
+    _ = send_model(cy, project)
+    publish("chr1", 2, broken)
+    skip(59m + 50s)
+    simulate(() => wait(30s))
+    expect_rechecked(2)
+    expect genes_found(cy, "status=accepted&recheck_status=rejected") == ["Ppd1"]
+  })
+}
