@@ -1,0 +1,144 @@
+#!/usr/bin/env python3
+"""Runs the built server on a reference of the largest size. Random models, and the largest ones, get
+the verdicts that a plain version of the spec gives, as they arrive and when they're rechecked."""
+import contextlib
+import json
+import os
+import random
+import subprocess
+import time
+import urllib.error
+import urllib.request
+
+MAX_UPLOAD = 256_000_000
+PAIRS = dict(zip("ACGT", "TGCA"))
+rng = random.Random(1)
+token = ""
+
+
+def call(method, path, body=None):
+    headers = {"authorization": f"Bearer {token}"} if token else {}
+    if isinstance(body, dict):
+        body, headers["content-type"] = json.dumps(body).encode(), "application/json"
+    request = urllib.request.Request(os.environ["URL"] + path, body, headers, method=method)
+    try:
+        with urllib.request.urlopen(request, timeout=300) as reply:
+            return reply.status, json.load(reply)
+    except urllib.error.HTTPError as refusal:
+        return refusal.code, json.load(refusal)
+
+
+def succeed(method, path, body=None):
+    status, reply = call(method, path, body)
+    assert status in (200, 201), (method, path, status, reply)
+    return reply
+
+
+def wait_until(is_done):
+    deadline = time.monotonic() + 180
+    while not is_done():
+        assert time.monotonic() < deadline, "timed out"
+        time.sleep(0.2)
+
+
+def is_up():
+    with contextlib.suppress(OSError):
+        return urllib.request.urlopen(os.environ["URL"] + "/healthz").status == 200
+
+
+@contextlib.contextmanager
+def server(night_begins_in):
+    # A zone whose clocks show 02:00 in that many seconds.
+    west = (int(time.time()) + night_begins_in - 2 * 3600) % 86400
+    settings = {
+        "TZ": f"LAB{west // 3600}:{west // 60 % 60:02}:{west % 60:02}",
+        "ADMIN_NAME": "admin",
+        "ADMIN_PASSWORD": "password of admin",
+    }
+    with subprocess.Popen([os.environ["PROGRAM"]], env=os.environ | settings) as process:
+        try:
+            wait_until(is_up)
+            yield
+        finally:
+            process.terminate()
+
+
+def plain_verdict(exons, reference):
+    """Reads a base at a time. Returns None, or the kind of error and its exon's number and start."""
+    is_reverse = exons[0]["strand"] == "-"
+    exons = list(enumerate(sorted(exons, key=lambda exon: exon["start"], reverse=is_reverse), 1))
+    for number, exon in exons:
+        if exon["end"] > len(reference):
+            return "outside_reference", number, exon["start"]
+
+    total = sum(exon["end"] - exon["start"] + 1 for _, exon in exons)
+    read = []
+    for number, exon in exons:
+        if exon["phase"] != len(read) % 3:
+            return "wrong_phase", number, exon["start"]
+        bases = reference[exon["start"] - 1 : exon["end"]].decode()
+        for base in [PAIRS[base] for base in reversed(bases)] if is_reverse else bases:
+            read.append(base)
+            ends_codon = len(read) % 3 == 0 and len(read) + 3 <= total
+            if ends_codon and "".join(read[-3:]) in ("TAA", "TAG", "TGA"):
+                return "early_stop", number, exon["start"]
+    return ("partial_codon", number, exon["start"]) if total % 3 else None
+
+
+def agrees(verdict, exons, reference):
+    why = verdict.get("rejection")
+    found = why and (why["kind"], why["exon"], why["start"])
+    assert found == plain_verdict(exons, reference), (verdict, exons[:10])
+    assert verdict["status"] == ("rejected" if why else "accepted")
+    return why["kind"] if why else "accepted"
+
+
+def make_exons(start, lengths, strand, slip_rate=0):
+    exons, before = [], 0
+    for length in lengths:
+        exons.append({"start": start, "end": start + length - 1, "strand": strand})
+        start += length + rng.randrange(20)
+    for exon in exons if strand == "+" else reversed(exons):
+        exon["phase"] = rng.randrange(3) if rng.random() < slip_rate else before % 3
+        before += exon["end"] - exon["start"] + 1
+    rng.shuffle(exons)
+    return exons
+
+
+def random_bases(count, letters):
+    return rng.randbytes(count).translate(letters * (256 // len(letters)))
+
+
+# Both versions begin with a stretch that has no stops, where the largest models are read in full.
+clear = random_bases(2_000_000, b"CG")
+first = clear + random_bases(100_000, b"ACGT")
+second = clear + random_bases(MAX_UPLOAD - len(clear), b"ACGT")
+
+models = [make_exons(1, [200] * 4_999 + [199], strand) for strand in "+-"]
+for _ in range(600):
+    lengths = [rng.randint(1, 15) for _ in range(rng.randint(1, 5))]
+    start = rng.choice([len(clear), len(first) - 200, len(second) - 200]) + rng.randrange(200)
+    models.append(make_exons(start, lengths, rng.choice("+-"), slip_rate=0.1))
+
+with server(night_begins_in=12 * 3600):
+    token = succeed("POST", "/sessions", {"name": "admin", "password": "password of admin"})["token"]
+    project = succeed("POST", "/projects", {"name": "Wheat"})["id"]
+    succeed("PUT", "/references/chr1/1", first)
+    assert succeed("PUT", "/references/chr1/2", second)["length"] == MAX_UPLOAD
+
+    def submit(exons):
+        model = {"gene": "Ppd1", "reference": "chr1", "version": 1, "exons": exons}
+        return call("POST", f"/projects/{project}/models", model)
+
+    assert submit(make_exons(1, [3] * 5_001, "+"))[0] == 400
+    saved = [submit(exons)[1] for exons in models]
+    outcomes = [agrees(model, exons, first) for model, exons in zip(saved, models)]
+    assert outcomes[:2] == ["accepted"] * 2 and len(set(outcomes)) == 5
+
+with server(night_begins_in=5):
+    for model, exons in zip(saved, models):
+        path = f"/models/{model['id']}"
+        wait_until(lambda: "recheck" in succeed("GET", path))
+        now = succeed("GET", path)
+        agrees(now.pop("recheck"), exons, second)
+        assert now == model
