@@ -22,3 +22,28 @@
    restarts.
 5. My search never shows a model from a project that I don't belong to.
 6. Once I've ended my other sign-ins, nobody can use one of them, and my own goes on.
+
+## Other rules
+- A rejected model is saved, and its submission gets 201. A revision is a new model, and nothing
+  edits or deletes an old one.
+- Only a model's first fault is recorded, so a search by kind of error finds it under that one. In
+  one exon, a wrong phase comes before a stop, and a stop before leftover bases.
+- A model that goes past the end of its reference is rejected for that before its frame is checked.
+  The rejection names the first such exon along the strand.
+- A stop that spans a junction is in the exon that completes it. Leftover bases are the last exon's
+  fault. They aren't a codon, so a stop that only they follow isn't early.
+- A codon with an uncertain base is a stop only if it would be one whichever base that is.
+- A submission gets 400 and isn't saved if it has no exons, has them on both strands or overlapping,
+  or names a version that doesn't exist.
+- A model may have 5,000 exons and 1,000,000 coding bases. An upload may be 256 MB, which holds any
+  human chromosome, but not the largest plants'.
+- References are shared by all projects. A version is a whole number from 1, and the highest is the
+  newest. Sending one that exists gets 409.
+- A model that's submitted against an older version is rechecked the next night too. If the server
+  is down at 02:00, the rechecks start when it's back.
+- A role is held in one project. An annotator's search finds only their own models, and whoever
+  leaves a project loses sight of theirs. The admin sees no project without belonging to it.
+- A curator may add any account to their project. Searches and memberships match names exactly,
+  including their case.
+- An invitation works once, within a week. A sign-in lasts 30 days, someone's 21st ends their least
+  recently used, and a new password ends them all. There's no way to reset a forgotten password.

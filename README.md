@@ -1,3 +1,81 @@
 # Gene Model Checker
 
-An HTTP service on Postgres that checks the reading frames of gene models. SPEC.md describes it.
+An HTTP service on Postgres that checks the reading frames of gene models. An annotator submits a
+model's exons, and names a version of a reference sequence. The model is accepted, or rejected with
+the exon where its frame first breaks. When a reference gets a new version, its models are rechecked
+that night. Curators search their projects' models.
+
+## Running it
+Build it with `stet release`. With `DATABASE_URL` naming an empty database on Postgres 14 or later:
+
+    ADMIN_NAME=admin ADMIN_PASSWORD='choose a long one' out/main
+
+It listens on `HOST` and `PORT` (127.0.0.1:8080), and `HOSTS` lists the names that it answers to.
+Rechecks start at 02:00 in the machine's time zone, or in `TZ`. An upload needs about five times its
+size in memory.
+
+    url=http://127.0.0.1:8080
+    field() { python3 -c "import json, sys; print(json.load(sys.stdin)['$1'])"; }
+    token=$(curl -s $url/sessions --json '{"name": "admin", "password": "choose a long one"}' | field token)
+    api() { curl -s -H "Authorization: Bearer $token" "$@"; }
+
+    printf '>chr1\nggATGCgtagCCTAAgg\n' | api -X PUT $url/references/chr1/1 --data-binary @-
+    project=$(api $url/projects --json '{"name": "Wheat"}' | field id)
+    api $url/projects/$project/models --json '{
+      "gene": "Ppd1", "reference": "chr1", "version": 1,
+      "exons": [{"start": 3, "end": 6, "strand": "+", "phase": 0},
+                {"start": 11, "end": 15, "strand": "+", "phase": 2}]}'
+    api "$url/models?error=wrong_phase"
+
+That model is saved with the `status` "rejected", and this `rejection`:
+
+    {"kind": "wrong_phase", "exon": 2, "start": 11, "end": 15,
+     "message": "Exon 2 declares phase 2, but the coding length before it is 4, which gives phase 1."}
+
+Coordinates count from 1 on the forward strand, and include both ends. Exons may be listed in any
+order, and are numbered from 1 along their strand. The kinds of error are `wrong_phase`,
+`early_stop`, `partial_codon` and `outside_reference`. A model's `status` is always about the version
+that it names. Its `recheck`, once it has one, has the `version`, `status` and `rejection` of its
+latest check against a newer version.
+
+| Route | Who | What |
+|-|-|-|
+| `POST /invitations` | The admin | Takes a `name`, and returns a `code` to hand over |
+| `POST /invitations/accept` | Anyone | Takes the `code` and a new `password` |
+| `POST /sessions` | Anyone | Takes a `name` and `password`, and returns a bearer `token` |
+| `GET /sessions` | Signed in | Lists the caller's sign-ins |
+| `DELETE /sessions/others` | Signed in | Ends all of them but this one |
+| `DELETE /sessions/current` | Signed in | Signs out |
+| `PUT /password` | Signed in | Takes the `old_password` and a new `password`, and returns a new `token` |
+| `PUT /references/:name/:version` | The admin | Adds a version, from one FASTA sequence |
+| `GET /references` | Signed in | Lists the versions, with their lengths and MD5s |
+| `POST /projects` | Signed in | Takes a `name`, and makes the caller its first curator |
+| `GET /projects` | Signed in | Lists the caller's projects |
+| `GET /projects/:project/members` | A member | Lists names and roles |
+| `PUT /projects/:project/members/:name` | A curator | Gives someone the `role` "annotator" or "curator" |
+| `DELETE /projects/:project/members/:name` | A curator | Removes them |
+| `POST /projects/:project/models` | A member | Checks and saves a model. It honors an `Idempotency-Key` |
+| `GET /models/:id` | Its annotator or a curator | Returns it, with its exons |
+| `GET /models` | Signed in | Searches by `gene`, `annotator`, `status`, `error`, `project`, `recheck_status` and `recheck_error`, newest first |
+| `GET /healthz` | Anyone | Says whether the server is ready |
+
+Lists, apart from that of sign-ins, come in pages of up to 100. Pass a page's `next` as `after`.
+
+## What's proved, and what isn't
+**Proved,** for any exons and bases:
+- A model is accepted exactly when it lies within the reference, every phase is right, its coding
+  length is a multiple of three, and it has no in-frame stop before its last codon.
+- If a model lies within the reference and is rejected, the exon that's named has a fault, and no
+  exon before it has one.
+- The exons that are checked are the submitted ones, in order along one strand, with no overlap.
+
+**Only tested:**
+- Reading FASTA, fetching a model's bases from the version that it names, pairing them for the
+  reverse strand, a rejection's kind and wording, and saving and showing the verdict. A script
+  compares all but the wording with a plain version, on the largest reference and models.
+- That well-formed exons aren't refused.
+- That every model is rechecked, even through crashes, and keeps its own status.
+- That searches and the other routes keep projects apart, and that ended sign-ins stop working.
+
+**Checked by the database at each write:** a version of a reference is never updated, a model names
+a version that exists, an accepted model has no rejection, and a project has a curator.
