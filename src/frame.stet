@@ -79,6 +79,7 @@ pub fn first_break(exons: [Exon], coding: [u8]) -> Break? {
 
   var done = 0
   for index, exon in exons {
+    // The exons so far have no fault, so the next one that is found is the first.
     invariant done == length_before(exons, index) and holds_through(exons, coding, index)
 
     if exon.phase != done % 3 { return Break { exon: index, fault: :wrong_phase(done) } }
