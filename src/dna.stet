@@ -3,6 +3,27 @@
 // IUPAC's codes. Those after ACGT stand for a base that's uncertain.
 const codes = ascii_set("ACGTRYSWKMBDHVN")
 
+// The bases that a code may stand for, as IUPAC defines it.
+pub spec fn meaning(code: u8) -> [u8] {
+  match code {
+    'A' | 'C' | 'G' | 'T' => [code]
+    'R' => "AG"
+    'Y' => "CT"
+    'S' => "CG"
+    'W' => "AT"
+    'K' => "GT"
+    'M' => "AC"
+    'B' => "CGT"
+    'D' => "AGT"
+    'H' => "ACT"
+    'V' => "ACG"
+    'N' => "ACGT"
+    else => []
+  }
+}
+
+pub spec fn is_code(letter: u8) -> Bool { meaning(letter).size > 0 }
+
 pub type BadFasta = no_bases | not_a_base(line: Int) | second_sequence(line: Int)
 
 // Reads one sequence in FASTA, with or without its header. Lower case, which marks repeats, is read
@@ -42,6 +63,19 @@ table complement(base: u8) -> u8 {
   'D'  => 'H'
   'H'  => 'D'
   else => base  // S, W and N
+}
+
+// A pairs with T and C with G, whichever base an uncertain one turns out to be.
+spec fn pairs_with(code: u8, other: u8) -> Bool {
+  meaning(code).has('A') == meaning(other).has('T')
+    and meaning(code).has('T') == meaning(other).has('A')
+    and meaning(code).has('C') == meaning(other).has('G')
+    and meaning(code).has('G') == meaning(other).has('C')
+}
+
+// **The other strand.** A code's complement pairs with it, and nothing else does.
+claim every code: u8, other: u8 {
+  if is_code(code) { pairs_with(code, other) == (other == complement(code)) }
 }
 
 claim every base: u8 { complement(complement(base)) == base }

@@ -1,6 +1,7 @@
 // The rule that this service exists to enforce: where a coding sequence's reading frame first
 // breaks. The claims use the spec functions, which are kept apart from the code so that a slip in
 // either makes the proof fail.
+import ./dna
 import ./transcript { Exon }
 
 pub type Fault =
@@ -22,6 +23,16 @@ spec fn spells_stop(a: u8, b: u8, c: u8) -> Bool {
     | ('T', 'G', 'A')
     | ('T', 'A', 'R')
     | ('T', 'R', 'A')
+}
+
+// **No stop is missed, and none is guessed.** Those five are all of the codons that can only be
+// read as one of the genetic code's three stops.
+claim every a: u8, b: u8, c: u8 {
+  if dna.is_code(a) and dna.is_code(b) and dna.is_code(c) {
+    spells_stop(a, b, c) == every x in dna.meaning(a), y in dna.meaning(b), z in dna.meaning(c) {
+      (x, y, z) is ('T', 'A', 'A') | ('T', 'A', 'G') | ('T', 'G', 'A')
+    }
+  }
 }
 
 spec fn is_early_stop(coding: [u8], codon: Int) -> Bool {
