@@ -40,10 +40,19 @@ pub type Transcript { pub readonly exons: List<Exon> }
 // Why some exons don't make one coding sequence.
 pub type Malformed = no_exons | mixed_strands | overlap(Position)
 
+spec fn can_splice(a: Exon, b: Exon) -> Bool {
+  a.strand == b.strand and (a.end < b.start or b.end < a.start)
+}
+
 // The exons may be listed in any order.
 pub fn Transcript.new(listed: [Exon]) -> Transcript {
   // No exon is lost, added or changed.
   claim if succeeds { is_permutation(result.exons, listed) }
+
+  // **No well-formed model is refused.**
+  claim succeeds
+    == (listed.size >= 1
+      and every i in 0..listed.size, j in 0..i { can_splice(listed[i], listed[j]) })
 
   strand = listed.first()?.strand else fail Malformed.no_exons
   if listed.any(exon => exon.strand != strand) { fail Malformed.mixed_strands }
