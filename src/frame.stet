@@ -51,6 +51,16 @@ spec fn has_fault(exons: [Exon], coding: [u8], index: Int, fault: Fault) -> Bool
   }
 }
 
+pub spec fn has_wrong_phase(exons: [Exon], index: Int) -> Bool {
+  exons[index].phase != length_before(exons, index) % 3
+}
+
+pub spec fn completes_early_stop(exons: [Exon], coding: [u8], index: Int) -> Bool {
+  any codon in length_before(exons, index) / 3..length_before(exons, index + 1) / 3 {
+    is_early_stop(coding, codon)
+  }
+}
+
 // Whether nothing is wrong up to the end of the first `count` exons.
 spec fn holds_through(exons: [Exon], coding: [u8], count: Int) -> Bool {
   (every i in 0..count { exons[i].phase == length_before(exons, i) % 3 })
@@ -86,6 +96,15 @@ pub fn first_break(exons: [Exon], coding: [u8]) -> Break? {
     0 <= found.exon < exons.size
       and has_fault(exons, coding, found.exon, found.fault)
       and holds_through(exons, coding, found.exon)
+  }
+
+  // In one exon, a wrong phase comes before a stop, and a stop before leftover bases.
+  claim if result is some(found) {
+    match found.fault {
+      :wrong_phase(_) => true
+      :early_stop(_) => not has_wrong_phase(exons, found.exon)
+      :partial_codon => holds_through(exons, coding, exons.size)
+    }
   }
 
   var done = 0

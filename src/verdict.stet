@@ -66,6 +66,31 @@ spec fn fits(model: Transcript, excerpt: Excerpt) -> Bool {
   every exon in model.exons { exon.end <= excerpt.length }
 }
 
+// The kind of error that a curator would search for to find what's wrong with one exon, if
+// anything.
+spec fn error_in(exons: [Exon], length: Int, coding: [u8], index: Int) -> ErrorKind? {
+  if any exon in exons { exon.end > length } {
+    if exons[index].end > length { :outside_reference } else { none }
+  } else if frame.has_wrong_phase(exons, index) {
+    :wrong_phase
+  } else if frame.completes_early_stop(exons, coding, index) {
+    :early_stop
+  } else if index == exons.size - 1 and coding.size % 3 != 0 {
+    :partial_codon
+  } else {
+    none
+  }
+}
+
+spec fn names_first_error(rejection: Rejection, exons: [Exon], length: Int, coding: [u8]) -> Bool {
+  index = rejection.exon - 1
+  0 <= index < exons.size
+    and rejection.start == exons[index].start
+    and rejection.end == exons[index].end
+    and error_in(exons, length, coding, index) == some(rejection.kind)
+    and every earlier in 0..index { error_in(exons, length, coding, earlier) is none }
+}
+
 pub fn judge(model: Transcript, excerpt: Excerpt) -> Verdict {
   // **Accepted means that every check passed,** on the version that the verdict names.
   claim result.version == excerpt.version
@@ -79,6 +104,11 @@ pub fn judge(model: Transcript, excerpt: Excerpt) -> Verdict {
       and rejection.exon == found.exon + 1
       and rejection.start == model.exons[found.exon].start
       and rejection.end == model.exons[found.exon].end
+  }
+
+  // **The right exon, and the right kind.** It has that error, and no exon before it has any.
+  claim if result.rejection is some(rejection) {
+    names_first_error(rejection, model.exons, excerpt.length, coding_bases(model, excerpt))
   }
 
   rejection = find_rejection(model, excerpt)

@@ -27,3 +27,11 @@ test "each kind of rejection says what's wrong" {
   expect message(judged(:forward, [(1, 3, 0), (29, 31, 0)], "ATGCC"))
     == "Exon 2 goes past the end of the reference, whose length is 30."
 }
+
+test "of the exons that leave the reference, the first along the strand is named" {
+  spans: List<(Position, Position, Phase)> = [(1, 3, 1), (29, 31, 0), (40, 42, 0)]
+  expect judged(:forward, spans, "ATGCC").rejection
+    is some(Rejection { kind: :outside_reference, exon: 2, start: 29, .. })
+  expect judged(:reverse, spans, "ATGCC").rejection
+    is some(Rejection { kind: :outside_reference, exon: 1, start: 40, .. })
+}
