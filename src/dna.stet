@@ -49,7 +49,7 @@ pub fn read_fasta(text: [u8]) -> List<u8> {
   bases
 }
 
-table complement(base: u8) -> u8 {
+pub table complement(base: u8) -> u8 {
   'A'  => 'T'
   'T'  => 'A'
   'C'  => 'G'

@@ -9,8 +9,9 @@ import server/owned
 import server/verbs { Verbs }
 import ./access
 import ./dna
+import ./splice { Excerpt }
 import ./transcript { Transcript }
-import ./verdict { Excerpt, Verdict }
+import ./verdict { Verdict }
 
 // The longest human chromosome is 253 MB of FASTA, and one statement can send at most 256 MB.
 const upload_limits = http.Options {

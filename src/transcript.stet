@@ -36,6 +36,7 @@ pub type Transcript { pub readonly exons: List<Exon> }
   // **Along the strand.** The exons share a strand, don't overlap, and are in reading order.
   claim @exons.size >= 1
   claim every i in 1..@exons.size { precedes(@exons[i - 1], @exons[i]) }
+  claim every exon in @exons { exon.strand == @exons[0].strand }
 
 // Why some exons don't make one coding sequence.
 pub type Malformed = no_exons | mixed_strands | overlap(Position)

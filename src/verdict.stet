@@ -1,8 +1,8 @@
 // Whether a model is accepted against one version of a reference, and if not, why.
 import json { Json }
 import sql { Row }
-import ./dna
 import ./frame { Break }
+import ./splice { Excerpt }
 import ./transcript { Exon, Transcript }
 
 pub type Status = accepted | rejected
@@ -16,17 +16,6 @@ pub ErrorKind is Json
 pub data Rejection is Json { kind: ErrorKind, exon: Int, start: Int, end: Int, message: Text }
 
 pub data Verdict is Json { version: Int, status: Status, rejection: Rejection? }
-
-// What a check needs from a version of a reference. `length` is the whole sequence's. `bases` are
-// those under the model's exons, joined as they lie on the forward strand.
-pub data Excerpt is Row { version: Int, length: Int, bases: List<u8> }
-
-fn coding_bases(model: Transcript, excerpt: Excerpt) -> List<u8> {
-  match model.strand() {
-    :forward => excerpt.bases
-    :reverse => dna.reverse_complement(excerpt.bases)
-  }
-}
 
 fn blame(exons: [Exon], index: Int, kind: ErrorKind, problem: Str) -> Rejection {
   (exon, number) = (exons[index], index + 1)
@@ -58,19 +47,23 @@ fn find_rejection(model: Transcript, excerpt: Excerpt) -> Rejection? {
     return blame(model.exons, index, :outside_reference, problem)
   }
 
-  coding = coding_bases(model, excerpt)
+  coding = splice.coding_bases(model, excerpt)
   explain(model.exons, try frame.first_break(model.exons, coding), coding.size)
 }
 
-spec fn fits(model: Transcript, excerpt: Excerpt) -> Bool {
-  every exon in model.exons { exon.end <= excerpt.length }
+spec fn fits(exons: [Exon], reference: [u8]) -> Bool {
+  every exon in exons { exon.end <= reference.size }
 }
 
-// The kind of error that a curator would search for to find what's wrong with one exon, if
-// anything.
-spec fn error_in(exons: [Exon], length: Int, coding: [u8], index: Int) -> ErrorKind? {
-  if any exon in exons { exon.end > length } {
-    if exons[index].end > length { :outside_reference } else { none }
+spec fn passes_every_check(exons: [Exon], reference: [u8]) -> Bool {
+  fits(exons, reference) and frame.is_sound(exons, splice.coding_sequence(exons, reference))
+}
+
+// The kind that a curator would search for to find what's wrong with one exon, if anything is.
+spec fn error_in(exons: [Exon], reference: [u8], index: Int) -> ErrorKind? {
+  coding = splice.coding_sequence(exons, reference)
+  if not fits(exons, reference) {
+    if exons[index].end > reference.size { :outside_reference } else { none }
   } else if frame.has_wrong_phase(exons, index) {
     :wrong_phase
   } else if frame.completes_early_stop(exons, coding, index) {
@@ -82,33 +75,32 @@ spec fn error_in(exons: [Exon], length: Int, coding: [u8], index: Int) -> ErrorK
   }
 }
 
-spec fn names_first_error(rejection: Rejection, exons: [Exon], length: Int, coding: [u8]) -> Bool {
+spec fn names_first_error(rejection: Rejection, exons: [Exon], reference: [u8]) -> Bool {
   index = rejection.exon - 1
   0 <= index < exons.size
     and rejection.start == exons[index].start
     and rejection.end == exons[index].end
-    and error_in(exons, length, coding, index) == some(rejection.kind)
-    and every earlier in 0..index { error_in(exons, length, coding, earlier) is none }
+    and error_in(exons, reference, index) == some(rejection.kind)
+    and every earlier in 0..index { error_in(exons, reference, earlier) is none }
 }
 
 pub fn judge(model: Transcript, excerpt: Excerpt) -> Verdict {
-  // **Accepted means that every check passed,** on the version that the verdict names.
+  // A verdict names its version, and a rejection always says why.
   claim result.version == excerpt.version
-  claim (result.status is :accepted)
-    == (fits(model, excerpt) and frame.is_sound(model.exons, coding_bases(model, excerpt)))
-
-  // A rejection always says why, and names the exon that `first_break` found.
   claim (result.status is :rejected) == (result.rejection is not none)
-  claim if fits(model, excerpt) and result.rejection is some(rejection) {
-    frame.first_break(model.exons, coding_bases(model, excerpt)) is some(found)
-      and rejection.exon == found.exon + 1
-      and rejection.start == model.exons[found.exon].start
-      and rejection.end == model.exons[found.exon].end
+
+  // **Accepted means that every check passed,** on the reference that the excerpt is from.
+  claim every reference: List<u8> {
+    if splice.is_cut_from(excerpt, model, reference) {
+      (result.status is :accepted) == passes_every_check(model.exons, reference)
+    }
   }
 
   // **The right exon, and the right kind.** It has that error, and no exon before it has any.
-  claim if result.rejection is some(rejection) {
-    names_first_error(rejection, model.exons, excerpt.length, coding_bases(model, excerpt))
+  claim every reference: List<u8> {
+    if splice.is_cut_from(excerpt, model, reference) and result.rejection is some(rejection) {
+      names_first_error(rejection, model.exons, reference)
+    }
   }
 
   rejection = find_rejection(model, excerpt)
