@@ -12,6 +12,7 @@ import server/members
 import server/members_sql
 import server/session { Sessions }
 import server/session_sql
+import ./access
 import ./database { accounts }
 import ./models
 import ./people
@@ -23,6 +24,9 @@ import ./sessions
 
 // The library knows a role by its number. Everyone else has 0.
 const admin_role = 1
+
+// No route can add a model without the claims on `submit`.
+claim never uses access.own_models except [models.submit]
 
 fn add_routes(edit router: http.Router<Text>, local: Zone) {
   people.add_routes(edit router)

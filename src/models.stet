@@ -5,8 +5,8 @@ import json { AsText, Json }
 import sql { Row }
 import server/auth
 import server/db { Tx }
+import server/db_group
 import server/http { Created, SignedIn }
-import server/row
 import server/verbs { Verbs }
 import ./access { Member }
 import ./references { ReferenceName, Version }
@@ -46,20 +46,65 @@ fn read_transcript(exons: [Exon]) -> Transcript {
   model
 }
 
+// It's written by `insert` and not by a statement, so that a claim can name each of its columns.
+data NewModel is Row {
+  id: Int,
+  annotator_id: Text,
+  gene: Text,
+  reference: Text,
+  version: Int,
+  exons: AsText<List<Exon>>,
+  status: Status,
+  rejection: AsText<Rejection>?,
+}
+
 // A rejected model is saved too, so that curators can find it.
 fn submit(member: Member, edit tx: Tx, new: Submission) -> http.Noted<db.NoNote, Int> {
+  // **The row is what was submitted.**
+  claim before db.Tx.insert<access.Models, sql.OneOwner, NewModel>(_, _, row) {
+    row.annotator_id == member.account().id
+      and row.gene == new.gene
+      and row.reference == new.reference
+      and row.version == new.version
+      and is_permutation(row.exons.value, new.exons)
+  }
+
+  // **Its verdict is on those exons, against the version that it names.**
+  claim before db.Tx.insert<access.Models, sql.OneOwner, NewModel>(_, _, row) {
+    any references.fetch_excerpt(_, model, name, version) returned some(excerpt) {
+      judged = verdict.judge(model, excerpt)
+      model.exons == row.exons.value
+        and name == row.reference
+        and version == row.version
+        and row.status == judged.status
+        and row.rejection?.value == judged.rejection
+    }
+  }
+
+  claim if succeeds {
+    any db.Tx.insert<access.Models, sql.OneOwner, NewModel>(_, _, row) returned _ {
+      row.id == result.reply
+    }
+  }
+
   model = read_transcript(new.exons)
-  checked = references.check_model(edit tx, model, new.reference, new.version)
+  excerpt = references.fetch_excerpt(edit tx, model, new.reference, new.version)
     else fail error.bad_request("There's no such version of that reference.", code: "no_reference")
 
-  id = tx.execute_one<Int>("""
-    insert into {access.own_models(member)}
-      (annotator_id, gene, reference, version, exons, status, rejection)
-    values ({member.account().id}, {new.gene}, {new.reference}, {checked.version},
-      {AsText(model.exons)}, {checked.status}, {checked.rejection.map(why => AsText(why))})
-    returning id
-    """)
-  http.Noted { note: (), reply: row.required(id) }
+  checked = verdict.judge(model, excerpt)
+  id = db_group.next_id(edit tx, "model (id)")
+  tx.insert(access.own_models(member), NewModel {
+    id,
+    annotator_id: member.account().id,
+    gene: new.gene,
+    reference: new.reference,
+    version: new.version,
+    exons: AsText(model.exons),
+    status: checked.status,
+    rejection: checked.rejection.map(why => AsText(why)),
+  })
+
+  http.Noted { note: (), reply: id }
 }
 
 // All of a model but its exons.

@@ -42,7 +42,7 @@ fn try_batch(reference: Text, _: jobs.Job<Text>) -> List<Rechecked> {
   db.snapshot(tx => check_batch(edit tx, reference))
 }
 
-data Behind is Row { id: Int, exons: AsText<List<Exon>> }
+data Behind is Row { id: Int, reference: Text, exons: AsText<List<Exon>> }
 data Rechecked { id: Int, verdict: Verdict }
 
 fn check_batch(edit tx: Tx, reference: Str) -> List<Rechecked> {
@@ -52,15 +52,29 @@ fn check_batch(edit tx: Tx, reference: Str) -> List<Rechecked> {
     )
   )
   batch = tx.all<Behind>("""
-    select id, exons from {access.models_for_recheck()}
+    select id, reference, exons from {access.models_for_recheck()}
     where reference = {reference} and checked_version < {newest} limit {batch_size}
     """)
 
-  batch.map(behind => {
-    model = Transcript(behind.exons.value) catch _ { panic("a saved model's exons are valid") }
-    verdict = row.required(references.check_model(edit tx, model, reference, newest))
-    Rechecked { id: behind.id, verdict }
-  })
+  batch.map(behind => recheck(edit tx, behind, newest))
+}
+
+fn recheck(edit tx: Tx, behind: Behind, newest: Int) -> Rechecked {
+  // **The verdict is on this model's exons, against that version of its own reference.**
+  claim if succeeds { result.id == behind.id and result.verdict.version == newest }
+
+  claim if succeeds {
+    any references.fetch_excerpt(_, model, name, version) returned some(excerpt) {
+      is_permutation(model.exons, behind.exons.value)
+        and name == behind.reference
+        and version == newest
+        and result.verdict == verdict.judge(model, excerpt)
+    }
+  }
+
+  model = Transcript(behind.exons.value) catch _ { panic("a saved model's exons are valid") }
+  excerpt = row.required(references.fetch_excerpt(edit tx, model, behind.reference, newest))
+  Rechecked { id: behind.id, verdict: verdict.judge(model, excerpt) }
 }
 
 // The next batch's job is saved with this one's verdicts, so a crash loses neither.

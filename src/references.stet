@@ -11,7 +11,6 @@ import ./access
 import ./dna
 import ./splice { Excerpt }
 import ./transcript { Transcript }
-import ./verdict { Verdict }
 
 // The longest human chromosome is 253 MB of FASTA, and one statement can send at most 256 MB.
 const upload_limits = http.Options {
@@ -61,15 +60,24 @@ fn add_version(
   Created(added else fail error.conflict("That version exists already.", code: "version_exists"))
 }
 
-// Checks a model against one version of a reference. Returns none if there's no such version.
-pub fn check_model(edit tx: Tx, model: Transcript, name: Str, version: Int) -> Verdict? {
+// Returns none if there's no such version. No proof sees what a statement returns, so this one's
+// bases are only tested. The proofs of a verdict assume that they meet `splice.is_cut_from`.
+pub fn fetch_excerpt(edit tx: Tx, model: Transcript, name: Str, version: Int) -> Excerpt? {
+  claim if succeeds and result is some(excerpt) {
+    excerpt.name == name and excerpt.version == version
+  }
+
   starts = model.exons.map(exon => Int(exon.start))
   lengths = model.exons.map(exon => exon.length())
   excerpt = try tx.one<Excerpt>("""
-    select version, length, coalesce((
+    select name, version, length, coalesce((
       select string_agg(substring(reference.bases from exon.start for exon.size), '' order by exon.start)
       from unnest({starts}::int[], {lengths}::int[]) as exon (start, size)), '') as bases
     from {access.references()} where name = {name} and version = {version}
     """)
-  verdict.judge(model, excerpt)
+  if excerpt.name != name or excerpt.version != version {
+    fail error.other("fetched a reference that wasn't asked for")
+  }
+
+  excerpt
 }

@@ -6,7 +6,7 @@ import ./transcript { Exon, Strand, Transcript }
 
 // What a check needs from a version of a reference. `length` is the whole sequence's. `bases` are
 // those under the model's exons, joined as they lie on the forward strand.
-pub data Excerpt is Row { version: Int, length: Int, bases: List<u8> }
+pub data Excerpt is Row { name: Text, version: Int, length: Int, bases: List<u8> }
 
 // As in SQL's `substring`, what's past the end is left out.
 spec fn under(exon: Exon, reference: [u8]) -> [u8] {

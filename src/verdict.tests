@@ -2,7 +2,12 @@ import ./transcript { Phase, Position, Strand }
 
 fn judged(strand: Strand, spans: [(Position, Position, Phase)], bases: Str) -> Verdict {
   exons = spans.map(((start, end, phase)) => Exon { start, end, strand, phase })
-  judge(Transcript(exons), Excerpt { version: 7, length: 30, bases: copy bases.bytes })
+  judge(Transcript(exons), Excerpt {
+    name: "chr1",
+    version: 7,
+    length: 30,
+    bases: copy bases.bytes,
+  })
 }
 
 fn message(verdict: Verdict) -> Text { verdict.rejection?.message else "accepted" }
