@@ -26,12 +26,30 @@ pub spec fn is_code(letter: u8) -> Bool { meaning(letter).size > 0 }
 
 pub type BadFasta = no_bases | not_a_base(line: Int) | second_sequence(line: Int)
 
+spec fn letters_on(line: [u8]) -> [u8] {
+  if line.trim().starts_with(">") { [] } else { line.trim().map(letter => letter.upper_ascii()) }
+}
+
 // Reads one sequence in FASTA, with or without its header. Lower case, which marks repeats, is read
 // as upper case.
 pub fn read_fasta(text: [u8]) -> List<u8> {
+  // **No base is lost, added or moved,** which would shift every exon after it.
+  claim if succeeds {
+    result == text.parts('\n').flat_map(line => letters_on(line))
+  }
+
+  // The checks only know upper-case codes, and would miss a stop that's spelled in any other way.
+  claim if succeeds {
+    every base in result { is_code(base) }
+  }
+
   var bases = List<u8>(), has_header = false, number = 0
   bases.reserve(text.size)
   for raw in text.split('\n') {
+    invariant bases + _rest.remaining().flat_map(line => letters_on(line))
+      == text.parts('\n').flat_map(line => letters_on(line))
+    invariant every base in bases { is_code(base) }
+
     number += 1
     line = raw.trim()
     if line.starts_with(">") {
