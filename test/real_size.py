@@ -1,7 +1,10 @@
 #!/usr/bin/env python3
 """Runs the built server on a reference of the largest size. Random models, and the largest ones, get
-the verdicts that a plain version of the spec gives, as they arrive and when they're rechecked."""
+the verdicts that a plain version of the spec gives, as they arrive and when they're rechecked. The
+references have lower case and uncertain bases."""
 import contextlib
+import hashlib
+import itertools
 import json
 import os
 import random
@@ -12,6 +15,8 @@ import urllib.request
 
 MAX_UPLOAD = 256_000_000
 PAIRS = dict(zip("ACGT", "TGCA"))
+MEANINGS = dict(zip("ACGTRYSWKMBDHVN", "A C G T AG CT CG AT GT AC CGT AGT ACT ACG ACGT".split()))
+STOPS = {tuple("TAA"), tuple("TAG"), tuple("TGA")}
 rng = random.Random(1)
 token = ""
 
@@ -72,15 +77,15 @@ def plain_verdict(exons, reference):
             return "outside_reference", number, exon["start"]
 
     total = sum(exon["end"] - exon["start"] + 1 for _, exon in exons)
-    read = []
+    read = []  # Each item has all of the bases that one position may be.
     for number, exon in exons:
         if exon["phase"] != len(read) % 3:
             return "wrong_phase", number, exon["start"]
-        bases = reference[exon["start"] - 1 : exon["end"]].decode()
-        for base in [PAIRS[base] for base in reversed(bases)] if is_reverse else bases:
-            read.append(base)
+        codes = reference[exon["start"] - 1 : exon["end"]].decode().upper()
+        for code in reversed(codes) if is_reverse else codes:
+            read.append([PAIRS[base] if is_reverse else base for base in MEANINGS[code]])
             ends_codon = len(read) % 3 == 0 and len(read) + 3 <= total
-            if ends_codon and "".join(read[-3:]) in ("TAA", "TAG", "TGA"):
+            if ends_codon and STOPS.issuperset(itertools.product(*read[-3:])):
                 return "early_stop", number, exon["start"]
     return ("partial_codon", number, exon["start"]) if total % 3 else None
 
@@ -106,24 +111,39 @@ def make_exons(start, lengths, strand, slip_rate=0):
 
 
 def random_bases(count, letters):
-    return rng.randbytes(count).translate(letters * (256 // len(letters)))
+    return rng.randbytes(count).translate((letters * 256)[:256])
+
+
+def mixed_bases(count):
+    """Has every code in both cases, and is rich in stops that are uncertain, on both strands."""
+    codes = b"TTTTTTTTTTAAAAAAAAAARRRRYYYY" + "".join(MEANINGS).encode()
+    return random_bases(count, codes + codes.lower())
+
+
+def as_fasta(bases):
+    return b"\r\n".join([b">chr1 wheat"] + [bases[at : at + 60] for at in range(0, len(bases), 60)])
 
 
 # Both versions begin with a stretch that has no stops, where the largest models are read in full.
-clear = random_bases(2_000_000, b"CG")
-first = clear + random_bases(100_000, b"ACGT")
-second = clear + random_bases(MAX_UPLOAD - len(clear), b"ACGT")
+clear = random_bases(2_000_000, b"CGcgSN")
+first = clear + mixed_bases(50_000) + random_bases(50_000, b"ACGT")
+second = clear + mixed_bases(50_000)
+second += random_bases(MAX_UPLOAD - len(second), b"ACGTacgt")
 
 models = [make_exons(1, [200] * 4_999 + [199], strand) for strand in "+-"]
 for _ in range(600):
     lengths = [rng.randint(1, 15) for _ in range(rng.randint(1, 5))]
     start = rng.choice([len(clear), len(first) - 200, len(second) - 200]) + rng.randrange(200)
     models.append(make_exons(start, lengths, rng.choice("+-"), slip_rate=0.1))
+for _ in range(600):
+    lengths = [rng.randint(1, 15) for _ in range(rng.randint(1, 5))]
+    models.append(make_exons(len(clear) + rng.randrange(49_000), lengths, rng.choice("+-")))
 
 with server(night_begins_in=12 * 3600):
     token = succeed("POST", "/sessions", {"name": "admin", "password": "password of admin"})["token"]
     project = succeed("POST", "/projects", {"name": "Wheat"})["id"]
-    succeed("PUT", "/references/chr1/1", first)
+    stored = succeed("PUT", "/references/chr1/1", as_fasta(first))
+    assert stored["md5"] == hashlib.md5(first.upper()).hexdigest()
     assert succeed("PUT", "/references/chr1/2", second)["length"] == MAX_UPLOAD
 
     def submit(exons):
