@@ -71,6 +71,14 @@ pub fn own_projects(caller: SignedIn<Text>) -> sql.Rows<Projects> {
 
 pub fn own_seats(caller: SignedIn<Text>) -> sql.Rows<Seats> { Seats.rows_naming(caller.owner()) }
 
+pub data Membership is Row { project: Text, who: Text, role: Role }
+
+pub fn memberships_among(edit tx: Tx, me: auth.Owner, projects: [Text]) -> List<Membership> {
+  tx.all<Membership>(
+    "select tenant as project, who, role from {Seats.rows_naming(me)} where tenant = any({projects})"
+  )
+}
+
 pub fn seats(member: Member) -> sql.Rows<Seats> { Seats.readable(member.project) }
 
 pub fn editable_seats(curator: Curator) -> sql.Writable<Seats> { Seats.writable(curator.project) }

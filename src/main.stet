@@ -28,6 +28,14 @@ const admin_role = 1
 // No route can add a model without the claims on `submit`.
 claim never uses access.own_models except [models.submit]
 
+// A new route that shows models has to be listed here. Have it call `models.confirm_visible`, as
+// these do, apart from the last, which shows the caller what they've just submitted.
+claim never uses access.visible_models except [
+  search.search_models,
+  models.show,
+  models.show_submitted,
+]
+
 fn add_routes(edit router: http.Router<Text>, local: Zone) {
   people.add_routes(edit router)
   sessions.add_routes(edit router)

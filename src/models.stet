@@ -8,7 +8,7 @@ import server/db { Tx }
 import server/db_group
 import server/http { Created, SignedIn }
 import server/verbs { Verbs }
-import ./access { Member }
+import ./access { Member, Membership }
 import ./references { ReferenceName, Version }
 import ./transcript { Exon, Transcript }
 import ./verdict { Rejection, Status, Verdict }
@@ -108,10 +108,11 @@ fn submit(member: Member, edit tx: Tx, new: Submission) -> http.Noted<db.NoNote,
 }
 
 // All of a model but its exons.
-pub data Summary is Json, Row {
+pub data Summary is Row {
   id: Int,
   project: Text,
   gene: Text,
+  annotator_id: Text = "",
   annotator: Text,
   submitted_at: Moment,
   reference: Text,
@@ -119,6 +120,40 @@ pub data Summary is Json, Row {
   status: Status,
   rejection: AsText<Rejection>?,
   recheck: AsText<Verdict>?,
+}
+
+pub Summary is Json { skip annotator_id }
+
+// Whoever is in a model's project may see it, if they curate there or it's their own.
+pub spec fn may_see(who: Str, memberships: [Membership], model: Summary) -> Bool {
+  any held in memberships {
+    held.who == who
+      and held.project == model.project
+      and (held.role is :curator or model.annotator_id == who)
+  }
+}
+
+// No proof sees which rows a statement returns. So those that are about to be shown are compared
+// with the caller's memberships in the same snapshot, and a slip in a query is a 500 and not a
+// leak.
+pub fn confirm_visible(edit tx: Tx, me: auth.Owner, found: [Summary]) {
+  claim if succeeds {
+    any access.memberships_among(_, _, _) returned memberships {
+      every model in found { may_see(me.id, memberships, model) }
+    }
+  }
+
+  memberships = access.memberships_among(edit tx, me, found.map(model => model.project))
+  for model in found {
+    is_allowed = memberships.any(
+      held => held.who == me.id
+        and held.project == model.project
+        and (held.role is :curator or model.annotator_id == me.id)
+    )
+    if not is_allowed {
+      fail error.other("found model {model.id} for someone who may not see it")
+    }
+  }
 }
 
 data Model is Json { summary: Flat<Summary>, exons: List<Exon> }
@@ -138,5 +173,13 @@ fn show_submitted(member: Member, edit tx: Tx, id: Int) -> Created<Model>? {
 }
 
 fn show(caller: SignedIn<Text>, edit tx: Tx, id: Int) -> Model {
-  error.found(find(edit tx, caller.owner(), id))
+  claim if succeeds {
+    any access.memberships_among(_, _, _) returned memberships {
+      may_see(caller.owner().id, memberships, result.summary.value)
+    }
+  }
+
+  model = error.found(find(edit tx, caller.owner(), id))
+  confirm_visible(edit tx, caller.owner(), [model.summary.value])
+  model
 }

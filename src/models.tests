@@ -1,3 +1,4 @@
+import server/row
 import server/scenarios { Reply, TestClient }
 import server/test_db
 import ./main { with_server }
@@ -113,5 +114,33 @@ test "a retry doesn't submit twice, even if a reply is lost" {
     _ = simulate(only: [:lost_reply], () => send_model(keyed, project))
     expect send_model(keyed, project).status() == 201
     expect test_db.rows("select id from model").size == 1
+  })
+}
+
+fn owner_named(name: Str) -> auth.Owner {
+  test_db.owner(row.required(db.one<Text>("select id from {access.names()} where name = {name}")))
+}
+
+test "a model that a faulty query found for the wrong person isn't shown" {
+  with_project((cy, project) => {
+    ann = recruited(cy, project, "ann", :annotator)
+    _ = recruited(cy, project, "bo", :annotator)
+    _ = new_project(joined("out"))
+    id = send_model(ann, project).int_at("id")
+
+    with db.Pool = db.new_pool(), db.Db = test_db.of_scene() {
+      author = owner_named("ann")
+      found = row.required(db.snapshot(tx => find(edit tx, author, id)))
+      for (name, may_look) in [("ann", true), ("cy", true), ("bo", false), ("out", false)] {
+        me = owner_named(name)
+        if may_look {
+          expect db.snapshot(tx => confirm_visible(edit tx, me, [found.summary.value])) succeeds
+        } else {
+          expect db.snapshot(tx => confirm_visible(edit tx, me, [
+            found.summary.value,
+          ])) fails error.Error { status: 500, .. }
+        }
+      }
+    }
   })
 }

@@ -3,7 +3,7 @@
 import filters { Filter }
 import sql { Row }
 import server/auth
-import server/db { Page }
+import server/db { Page, Tx }
 import server/db_query { column }
 import server/http { SignedIn }
 import server/owned
@@ -12,7 +12,7 @@ import ./access
 import ./models { Summary }
 import ./verdict { ErrorKind, Status }
 
-pub fn add_routes(edit router: http.Router<Text>) { router.read("GET /models", search_models) }
+pub fn add_routes(edit router: http.Router<Text>) { router.query("GET /models", search_models) }
 
 // A model has to match each one that's given.
 data Search is http.Query {
@@ -49,8 +49,8 @@ data Searchable is Row {
 // db_query has no kind for JSON, so that's passed through as text.
 fn searchable_models(me: auth.Owner) -> db_query.Table {
   rows: sql.Rows<Searchable> = """
-    select model.id, project, gene, account.name as annotator, submitted_at, reference, version,
-      status, rejection::text, rejection ->> 'kind' as error, recheck::text,
+    select model.id, project, gene, annotator_id, account.name as annotator, submitted_at,
+      reference, version, status, rejection::text, rejection ->> 'kind' as error, recheck::text,
       recheck ->> 'status' as recheck_status, recheck -> 'rejection' ->> 'kind' as recheck_error
     from {access.visible_models(me)} join {access.names()} account on account.id = model.annotator_id
     """
@@ -61,6 +61,7 @@ fn searchable_models(me: auth.Owner) -> db_query.Table {
       column("id", :int),
       column("project", :text),
       column("gene", :text),
+      column("annotator_id", :text),
       column("annotator", :text),
       column("submitted_at", :time),
       column("reference", :text),
@@ -78,11 +79,21 @@ fn searchable_models(me: auth.Owner) -> db_query.Table {
 
 fn search_models(
   caller: SignedIn<Text>,
+  edit tx: Tx,
   search: Search,
   paging: owned.Wanted<100>,
 ) -> Page<Summary> {
+  // **No model from a project that the caller doesn't belong to,** whatever the query returns.
+  claim if succeeds {
+    any access.memberships_among(_, _, _) returned memberships {
+      every model in result.items { models.may_see(caller.owner().id, memberships, model) }
+    }
+  }
+
   newest_first = [filters.Sort { path: ["id"], descending: true }]
   query =
     db_query.build("models", search.filter(), newest_first, _ => searchable_models(caller.owner()))
-  query.page<Summary>(paging.page())
+  page = query.page_in<Summary>(edit tx, paging.page())
+  models.confirm_visible(edit tx, caller.owner(), page.items)
+  page
 }
