@@ -1,7 +1,10 @@
 import server/scenarios { TestClient }
-import ./models { exons_on, send_model, two_exons, with_project }
+import server/two_worlds
+import ./main { with_server }
+import ./models { exons_on, intact, send_model, two_exons, with_project }
 import ./people { joined }
 import ./projects { give_role, new_project, recruited }
+import ./references { publish }
 
 with scenarios
 
@@ -56,5 +59,27 @@ test "a search covers the projects that the caller is in now, by their role in e
     _ = di.delete("{rice}/members/cy")
     expect genes_found(cy) == ["oats", "wheat"]
     expect genes_found(cy, "after={next}") == ["oats", "wheat"]
+  })
+}
+
+// Ids count every project's submissions, so both worlds have one, and the secret is what and where.
+test "no reply depends on a model that the caller may not see" {
+  set_time_limit(5m)
+  two_worlds.run(with_server, worlds => {
+    publish("chr1", 1, intact)
+    di = joined("di")
+    (rice, oats) = (new_project(di, "Rice"), new_project(di, "Oats"))
+    colleague = recruited(di, rice, "ann", :annotator)
+    former_curator = recruited(di, rice, "cy", :curator)
+    expect di.delete("{rice}/members/cy").status() == 204
+    _ = send_model(former_curator, new_project(former_curator), two_exons(0))
+
+    _ = worlds.secretly_either(
+      owner: di,
+      outsiders: [former_curator, colleague],
+      () => send_model(di, rice, two_exons(0)),
+      () => send_model(di, oats, gene: "Vrn1"),
+    )
+    worlds.also_get(["/models?error=wrong_phase&limit=1", "/models?status=accepted"])
   })
 }
