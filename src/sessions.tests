@@ -21,7 +21,7 @@ test "only the right password signs someone in" {
   })
 }
 
-fn is_signed_in(client: TestClient) -> Bool {
+pub fn is_signed_in(client: TestClient) -> Bool {
   status = client.get("/sessions").status()
   expect status is 200 | 401
   status == 200
