@@ -31,9 +31,9 @@ fn queue_updated(edit tx: Tx) {
       select 1 from {access.models_for_recheck()}
       where model.reference = newest.name and model.checked_version < newest.version)
     """)
-  for reference in updated {
-    if Batches {}.count_for(edit tx, reference) == 0 { Batches {}.add(edit tx, reference, "") }
-  }
+
+  // Even if it has a job already, since that one may have read its last batch before the update.
+  for reference in updated { Batches {}.add(edit tx, reference, "") }
 }
 
 pub fn run_batches() { Batches {}.run(:exact, try_batch, save_batch) }

@@ -87,3 +87,28 @@ test "a recheck outlasts crashes and lost replies" {
     expect genes_found(cy, "status=accepted&recheck_status=rejected") == ["Ppd1"]
   })
 }
+
+test "an update isn't missed while an earlier batch is still being saved" {
+  with_project((cy, project) => {
+    _ = send_model(cy, project)
+    publish("chr1", 2, broken)
+    kill()
+    wait(day + 59m + 30s)
+
+    // The server catches up on last night just before this one. A lock delays that batch's save.
+    with db.Pool = db.new_pool(), db.Db = test_db.of_scene() {
+      db.transaction_no_retry(tx => {
+        _ = tx.all<Int>("select id from model for update")
+        start([])
+        wait(1s)
+        publish("chr1", 3, intact)
+        for _ in 0..30 {
+          wait(1s)
+          _ = tx.all<Int>("select id from model")
+        }
+      })
+    }
+
+    expect_rechecked(3)
+  })
+}
