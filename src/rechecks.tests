@@ -1,6 +1,7 @@
 import tasks
 import server/scenarios { becomes_true, day, kill, start, wait }
 import server/test_db
+import ./copies { start_second_copy }
 import ./models { broken, intact, send_model, with_project }
 import ./projects { new_project }
 import ./references { publish }
@@ -88,27 +89,98 @@ test "a recheck outlasts crashes and lost replies" {
   })
 }
 
+// Meanwhile a batch can be checked, but not saved. It's an update and not just a lock, so that a
+// save which was waiting has to be sent again, and a dead copy's is lost.
+fn hold_models(time: Duration) {
+  with db.Pool = db.new_pool(), db.Db = test_db.of_scene() {
+    db.transaction_no_retry(tx => {
+      _ = tx.execute_and_count("update model set recheck = recheck")
+      for _ in 0..time.seconds() {
+        wait(1s)
+        _ = tx.one<Int>("select 1")  // An idle transaction would be ended.
+      }
+    })
+  }
+}
+
 test "an update isn't missed while an earlier batch is still being saved" {
   with_project((cy, project) => {
     _ = send_model(cy, project)
     publish("chr1", 2, broken)
     kill()
-    wait(day + 59m + 30s)
+    wait(day + 59m + 50s)
 
-    // The server catches up on last night just before this one. A lock delays that batch's save.
-    with db.Pool = db.new_pool(), db.Db = test_db.of_scene() {
-      db.transaction_no_retry(tx => {
-        _ = tx.all<Int>("select id from model for update")
+    // The server catches up on last night just before this one begins.
+    _ = tasks.all(
+      () => hold_models(15s),
+      () => {
         start([])
         wait(1s)
         publish("chr1", 3, intact)
-        for _ in 0..30 {
-          wait(1s)
-          _ = tx.all<Int>("select id from model")
-        }
-      })
-    }
+      },
+    )
 
     expect_rechecked(3)
+  })
+}
+
+test "two copies recheck on the same night, and each model gets its own verdict" {
+  with_project((cy, project) => {
+    publish("chr2", 1, broken)
+    for _ in 0..batch_size + 1 {
+      expect send_model(cy, project).status() == 201
+      expect send_model(cy, project, reference: "chr2").status() == 201
+    }
+
+    publish("chr1", 2, broken)
+    publish("chr2", 2, intact)
+    skip(59m + 50s)
+    _ = start_second_copy()
+    simulate(only: [], () => wait(20s))
+
+    expect_rechecked(2)
+    expect test_db.rows("""
+      select distinct reference || ' ' || status || ' ' || (recheck ->> 'status') from model order by 1
+      """)
+      == [[some("chr1 accepted rejected")], [some("chr2 rejected accepted")]]
+    expect test_db.rows("select id from st_jobs").is_empty()
+  })
+}
+
+test "a copy finishes the batch that another died with" {
+  with_project((cy, project) => {
+    _ = send_model(cy, project)
+    publish("chr1", 2, broken)
+    kill()
+    wait(1h)
+
+    _ = tasks.all(
+      () => hold_models(3s),
+      () => {
+        doomed = start_second_copy()
+        wait(1s)
+        expect test_db.rows("select status from st_jobs") == [[some("running")]]
+        start([])
+        doomed.signal(:kill)
+      },
+    )
+
+    expect count_behind(2) == 1
+    expect_rechecked(2)
+  })
+}
+
+test "a slow copy's verdict doesn't replace one on a newer version" {
+  with_project((cy, project) => {
+    _ = send_model(cy, project)
+    publish("chr1", 2, broken)
+    with db.Pool = db.new_pool(), db.Db = test_db.of_scene() {
+      slow = db.snapshot(tx => check_batch(edit tx, "chr1"))
+      publish("chr1", 3, intact)
+      quick = db.snapshot(tx => check_batch(edit tx, "chr1"))
+      for batch in [quick, slow] { db.transaction(tx => save_batch("chr1", edit tx, "", batch)) }
+    }
+
+    expect count_behind(3) == 0 and genes_found(cy, "recheck_status=accepted") == ["Ppd1"]
   })
 }

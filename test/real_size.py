@@ -1,7 +1,7 @@
 #!/usr/bin/env python3
 """Runs the built server on a reference of the largest size. Random models, and the largest ones, get
 the verdicts that a plain version of the spec gives, as they arrive and when they're rechecked. The
-references have lower case and uncertain bases."""
+references have lower case and uncertain bases, and two copies of the server share the rechecks."""
 import contextlib
 import hashlib
 import itertools
@@ -46,23 +46,25 @@ def wait_until(is_done):
         time.sleep(0.2)
 
 
-def is_up():
+def is_up(port):
     with contextlib.suppress(OSError):
-        return urllib.request.urlopen(os.environ["URL"] + "/healthz").status == 200
+        return urllib.request.urlopen(f"http://127.0.0.1:{port}/healthz").status == 200
 
 
 @contextlib.contextmanager
-def server(night_begins_in):
-    # A zone whose clocks show 02:00 in that many seconds.
-    west = (int(time.time()) + night_begins_in - 2 * 3600) % 86400
+def server(night_begins_at, copy=0):
+    # A zone whose clocks show 02:00 at that time.
+    west = (int(night_begins_at) - 2 * 3600) % 86400
+    port = int(os.environ["PORT"]) + copy
     settings = {
+        "PORT": str(port),
         "TZ": f"LAB{west // 3600}:{west // 60 % 60:02}:{west % 60:02}",
         "ADMIN_NAME": "admin",
         "ADMIN_PASSWORD": "password of admin",
     }
     with subprocess.Popen([os.environ["PROGRAM"]], env=os.environ | settings) as process:
         try:
-            wait_until(is_up)
+            wait_until(lambda: is_up(port))
             yield
         finally:
             process.terminate()
@@ -139,7 +141,7 @@ for _ in range(600):
     lengths = [rng.randint(1, 15) for _ in range(rng.randint(1, 5))]
     models.append(make_exons(len(clear) + rng.randrange(49_000), lengths, rng.choice("+-")))
 
-with server(night_begins_in=12 * 3600):
+with server(night_begins_at=time.time() + 12 * 3600):
     token = succeed("POST", "/sessions", {"name": "admin", "password": "password of admin"})["token"]
     project = succeed("POST", "/projects", {"name": "Wheat"})["id"]
     stored = succeed("PUT", "/references/chr1/1", as_fasta(first))
@@ -155,10 +157,19 @@ with server(night_begins_in=12 * 3600):
     outcomes = [agrees(model, exons, first) for model, exons in zip(saved, models)]
     assert outcomes[:2] == ["accepted"] * 2 and len(set(outcomes)) == 5
 
-with server(night_begins_in=5):
+    # A job has limits on its time, so a whole batch of the largest models has to fit in them.
+    largest = [submit(models[1])[1] for _ in range(100)]
+
+tonight = time.time() + 5
+with server(tonight), server(tonight, copy=1):
     for model, exons in zip(saved, models):
         path = f"/models/{model['id']}"
         wait_until(lambda: "recheck" in succeed("GET", path))
         now = succeed("GET", path)
         agrees(now.pop("recheck"), exons, second)
         assert now == model
+
+    for model in largest:
+        path = f"/models/{model['id']}"
+        wait_until(lambda: "recheck" in succeed("GET", path))
+        assert succeed("GET", path)["recheck"] == {"version": 2, "status": "accepted"}
