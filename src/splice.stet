@@ -46,14 +46,11 @@ proof fn joins_along_strand(exons: [Exon], strand: Strand, reference: [u8]) {
   last = exons.last() else return
   earlier = exons[..exons.size - 1]
   joins_along_strand(earlier, strand, reference)
-  prove exons == earlier + [last]
   prove exons.reversed() == [last] + earlier.reversed()
-  flat_map_join(earlier, [last], exon => along_strand(exon, reference))
-  flat_map_join(earlier, [last], exon => under(exon, reference))
   flat_map_join([last], earlier.reversed(), exon => under(exon, reference))
-  spec a = under(last, reference)
-  spec b = earlier.reversed().flat_map(exon => under(exon, reference))
-  prove turned_over(a + b) == turned_over(b) + turned_over(a)
+  spec lowest = under(last, reference)
+  spec rest = earlier.reversed().flat_map(exon => under(exon, reference))
+  prove turned_over(lowest + rest) == turned_over(rest) + turned_over(lowest)
 }
 
 pub fn coding_bases(model: Transcript, excerpt: Excerpt) -> List<u8> {
