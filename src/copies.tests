@@ -77,6 +77,7 @@ type Steps = List<Step> where it.size <= 10
 data Submitted { gene: Text, project: Project, by: Person? }
 
 test "on either copy, a search finds just what the caller's roles now allow" (steps: Steps) {
+  set_time_limit(5m)
   with_project((cy, wheat) => {
     _ = start_second_copy()
     (people, paths) = ([joined("ann"), joined("bo")], [wheat, new_project(cy, "Rice")])

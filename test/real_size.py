@@ -148,8 +148,8 @@ with server(night_begins_at=time.time() + 12 * 3600):
     assert stored["md5"] == hashlib.md5(first.upper()).hexdigest()
     assert succeed("PUT", "/references/chr1/2", second)["length"] == MAX_UPLOAD
 
-    def submit(exons):
-        model = {"gene": "Ppd1", "reference": "chr1", "version": 1, "exons": exons}
+    def submit(exons, gene="Ppd1"):
+        model = {"gene": gene, "reference": "chr1", "version": 1, "exons": exons}
         return call("POST", f"/projects/{project}/models", model)
 
     assert submit(make_exons(1, [3] * 5_001, "+"))[0] == 400
@@ -158,7 +158,8 @@ with server(night_begins_at=time.time() + 12 * 3600):
     assert outcomes[:2] == ["accepted"] * 2 and len(set(outcomes)) == 5
 
     # A job has limits on its time, so a whole batch of the largest models has to fit in them.
-    largest = [submit(models[1])[1] for _ in range(100)]
+    for _ in range(100):
+        assert submit(models[1], gene="Huge")[0] == 201
 
 tonight = time.time() + 5
 with server(tonight), server(tonight, copy=1):
@@ -169,7 +170,5 @@ with server(tonight), server(tonight, copy=1):
         agrees(now.pop("recheck"), exons, second)
         assert now == model
 
-    for model in largest:
-        path = f"/models/{model['id']}"
-        wait_until(lambda: "recheck" in succeed("GET", path))
-        assert succeed("GET", path)["recheck"] == {"version": 2, "status": "accepted"}
+    rechecked = "/models?gene=Huge&recheck_status=accepted&limit=100"
+    wait_until(lambda: len(succeed("GET", rechecked)["items"]) == 100)
