@@ -26,6 +26,7 @@
 ## Other rules
 - A rejected model is saved, and its submission gets 201. A revision is a new model, and nothing
   edits or deletes an old one.
+- Models' ids are one sequence for all projects, so a gap shows how many were submitted elsewhere.
 - Only a model's first fault is recorded, so a search by kind of error finds it under that one. In
   one exon, a wrong phase comes before a stop, and a stop before leftover bases.
 - A model that goes past the end of its reference is rejected for that before its frame is checked.

@@ -12,7 +12,7 @@ Build it with `stet release`. With `DATABASE_URL` naming an empty database on Po
 
 It listens on `HOST` and `PORT` (127.0.0.1:8080), and `HOSTS` lists the names that it answers to.
 Rechecks start at 02:00 in the machine's time zone, or in `TZ`. An upload needs about five times its
-size in memory.
+size in memory. Any number of copies can share the database.
 
     url=http://127.0.0.1:8080
     field() { python3 -c "import json, sys; print(json.load(sys.stdin)['$1'])"; }
@@ -62,20 +62,42 @@ latest check against a newer version.
 Lists, apart from that of sign-ins, come in pages of up to 100. Pass a page's `next` as `after`.
 
 ## What's proved, and what isn't
-**Proved,** for any exons and bases:
+**Proved,** for any reference and any exons, on either strand:
 - A model is accepted exactly when it lies within the reference, every phase is right, its coding
   length is a multiple of three, and it has no in-frame stop before its last codon.
-- If a model lies within the reference and is rejected, the exon that's named has a fault, and no
-  exon before it has one.
-- The exons that are checked are the submitted ones, in order along one strand, with no overlap.
+- A rejection names the first exon along the strand that has an error, and its `kind` is that
+  error's. If the model leaves the reference, that's the first exon that does.
+- Bases are paired, and stops are known, by what each IUPAC code stands for.
+- The exons that are checked are the submitted ones, in order along their strand. Putting them in
+  order fails only if there are none, if they're on both strands or if two overlap.
+- The row that a submission inserts has its gene, reference, version and exons, and the verdict on
+  those exons against that version. A recheck's verdict is on its model's exons and reference.
+- Reading an upload keeps every letter outside its header, in order, as an upper-case IUPAC code.
 
-**Only tested:**
-- Reading FASTA, fetching a model's bases from the version that it names, pairing them for the
-  reverse strand, a rejection's kind and wording, and saving and showing the verdict. A script
-  compares all but the wording with a plain version, on the largest reference and models.
-- That well-formed exons aren't refused.
-- That every model is rechecked, even through crashes, and keeps its own status.
-- That searches and the other routes keep projects apart, and that ended sign-ins stop working.
+No proof sees what Postgres does with a statement. So these take on trust that it stores what it's
+sent, and that one statement, in `references.fetch_excerpt`, returns the reference's length and the
+bases under the exons. They don't say that a request succeeds.
+
+**Checked on every call:**
+- Each model that a search or `GET /models/:id` returns is in a project that the caller belongs to,
+  and is their own unless they curate there. The query's rows are compared with the caller's
+  memberships, and the reply is a 500 if one doesn't fit. It's proved that neither route can skip
+  that. Knowing who is calling, and reading their memberships, are only tested.
+- The bases that were fetched are from a row with the name and version that were asked for.
 
 **Checked by the database at each write:** a version of a reference is never updated, a model names
 a version that exists, an accepted model has no rejection, and a project has a curator.
+
+**Checked as it's built:** only the three routes for models call the functions that give access to
+a caller's models, and no statement changes a model's exons, version or status.
+
+**Only tested:**
+- Storing a reference and fetching its bases. Generated excerpts are compared with plain slices. A
+  script compares the built server's verdicts with a plain version's, on the largest reference and
+  models, with lower case and uncertain bases.
+- That valid uploads and submissions succeed, a rejection's wording, and showing a saved verdict.
+- That a search finds all that it should, and that every route keeps projects apart. No reply
+  depends on what's in a model that the caller may not see, though ids show how many there are.
+- That every model is rechecked against the newest version and has that verdict saved, even through
+  crashes, and with two copies of the server at work.
+- That ended sign-ins and removed members are refused at once, on every copy.
