@@ -1,6 +1,11 @@
 expect read_fasta(">chr1 a description\r\nacgT\r\n\r\nNNry \r\n") == "ACGTNNRY".bytes
 expect read_fasta("ACGT") == "ACGT".bytes
 
+test "a header that ends with CR hides nothing after it" {
+  expect read_fasta(">chr1\rATG\rTAA\nCCC\n") == "ATGTAACCC".bytes
+  expect read_fasta(">chr1\rACGT\r>chr2\nACGT") fails :second_sequence(3)
+}
+
 test "anything but one sequence of bases is refused" {
   expect read_fasta(each("", "\n", ">chr1\n")) fails :no_bases
   expect read_fasta(">chr1\nACGT\nAC{each("U", "-", " ", "*", "é")}T") fails :not_a_base(3)
