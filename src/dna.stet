@@ -30,13 +30,16 @@ spec fn letters_on(line: [u8]) -> [u8] {
   if line.trim().starts_with(">") { [] } else { line.trim().map(letter => letter.upper_ascii()) }
 }
 
+// A line ends at any CR or LF, so a header never reaches past one.
+spec fn letters_in(text: [u8]) -> [u8] {
+  text.parts('\n').flat_map(part => part.parts('\r').flat_map(line => letters_on(line)))
+}
+
 // Reads one sequence in FASTA, with or without its header. Lower case, which marks repeats, is read
 // as upper case.
 pub fn read_fasta(text: [u8]) -> List<u8> {
   // **No base is lost, added or moved,** which would shift every exon after it.
-  claim if succeeds {
-    result == text.parts('\n').flat_map(line => letters_on(line))
-  }
+  claim if succeeds { result == letters_in(text) }
 
   // The checks only know upper-case codes, and would miss a stop that's spelled in any other way.
   claim if succeeds {
