@@ -31,9 +31,8 @@ spec fn letters_on(line: [u8]) -> [u8] {
 }
 
 // A line ends at any CR or LF, so a header never reaches past one.
-spec fn letters_in(text: [u8]) -> [u8] {
-  text.parts('\n').flat_map(part => part.parts('\r').flat_map(line => letters_on(line)))
-}
+spec fn letters_in(text: [u8]) -> [u8] { text.parts('\n').flat_map(part => letters_in_part(part)) }
+spec fn letters_in_part(part: [u8]) -> [u8] { part.parts('\r').flat_map(line => letters_on(line)) }
 
 // Reads one sequence in FASTA, with or without its header. Lower case, which marks repeats, is read
 // as upper case.
@@ -48,22 +47,31 @@ pub fn read_fasta(text: [u8]) -> List<u8> {
 
   var bases = List<u8>(), has_header = false, number = 0
   bases.reserve(text.size)
-  for raw in text.split('\n') {
-    invariant bases + _rest.remaining().flat_map(line => letters_on(line))
-      == text.parts('\n').flat_map(line => letters_on(line))
+  for part in text.split('\n') {
+    invariant bases + _rest.remaining().flat_map(later => letters_in_part(later))
+      == letters_in(text)
     invariant every base in bases { is_code(base) }
 
-    number += 1
-    line = raw.trim()
-    if line.starts_with(">") {
-      if has_header or not bases.is_empty() { fail BadFasta.second_sequence(number) }
-      has_header = true
-      continue
+    spec before = bases
+    for raw in part.split('\r') {
+      invariant bases + _rest.remaining().flat_map(line => letters_on(line))
+        == before + letters_in_part(part)
+      invariant every base in bases { is_code(base) }
+
+      number += 1
+      line = raw.trim()
+      if line.starts_with(">") {
+        if has_header or not bases.is_empty() { fail BadFasta.second_sequence(number) }
+        has_header = true
+        continue
+      }
+
+      upper = line.upper_ascii()
+      if not upper.all(letter => codes.has(letter)) { fail BadFasta.not_a_base(number) }
+      bases.extend(upper)
     }
 
-    upper = line.upper_ascii()
-    if not upper.all(letter => codes.has(letter)) { fail BadFasta.not_a_base(number) }
-    bases.extend(upper)
+    if part.ends_with("\r") { number -= 1 }  // CR LF ends just one line.
   }
 
   if bases.is_empty() { fail BadFasta.no_bases }
