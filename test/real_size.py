@@ -147,6 +147,8 @@ with server(night_begins_at=time.time() + 12 * 3600):
     stored = succeed("PUT", "/references/chr1/1", as_fasta(first))
     assert stored["md5"] == hashlib.md5(first.upper()).hexdigest()
     assert succeed("PUT", "/references/chr1/2", second)["length"] == MAX_UPLOAD
+    human_chr1 = second[:248_956_422]
+    assert succeed("PUT", "/references/human/1", as_fasta(human_chr1))["length"] == len(human_chr1)
 
     def submit(exons, gene="Ppd1"):
         model = {"gene": gene, "reference": "chr1", "version": 1, "exons": exons}
