@@ -36,8 +36,8 @@
 - A codon with an uncertain base is a stop only if it would be one whichever base that is.
 - A submission gets 400 and isn't saved if it has no exons, has them on both strands or overlapping,
   or names a version that doesn't exist.
-- A model may have 5,000 exons and 1,000,000 coding bases. An upload may be 256 MB, which holds any
-  human chromosome, but not the largest plants'.
+- A model may have 5,000 exons and 1,000,000 coding bases. A reference may have 256 million bases, in
+  an upload of up to 270 MB. That holds any human chromosome, but not the largest plants'.
 - References are shared by all projects. A version is a whole number from 1, and the highest is the
   newest. Sending one that exists gets 409.
 - A model that's submitted against an older version is rechecked the next night too. If the server

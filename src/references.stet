@@ -12,9 +12,11 @@ import ./dna
 import ./splice { Excerpt }
 import ./transcript { Transcript }
 
-// The longest human chromosome is 253 MB of FASTA, and one statement can send at most 256 MB.
+// The longest human chromosome has 249 million, and one statement can send at most 256 MB.
+const max_bases = 256_000_000
+
 const upload_limits = http.Options {
-  max_body: 256_000_000,
+  max_body: 270_000_000,  // It has room for a header, and for CR LF after every 50 bases.
   memory: 2 << 30,
   cpu: 5s,
   time_limit: 10m,
@@ -35,13 +37,19 @@ fn list_versions(_: SignedIn<Text>, paging: owned.Wanted<100>) -> Page<Listing> 
 }
 
 fn read_bases(fasta: [u8]) -> List<u8> {
-  dna.read_fasta(fasta) catch e {
+  bases = dna.read_fasta(fasta) catch e {
     fail match e {
       :no_bases => error.bad_request("The sequence has no bases.")
       :not_a_base(line) => error.bad_request("Line {line} has something that isn't a base.")
       :second_sequence(line) => error.bad_request("Line {line} begins a second sequence.")
     }
   }
+
+  if bases.size > max_bases {
+    fail error.new(413, "A sequence may have at most {max_bases} bases.")
+  }
+
+  bases
 }
 
 fn add_version(

@@ -39,8 +39,8 @@ test "a bad sequence is refused, with its line" {
 type LineWidth = Int where it >= 50
 
 test "the longest sequence fits in an upload, however it's laid out" (width: LineWidth) {
-  (header, bases, ending) = (1_000, 256_000_000, each("\n", "\r\n"))
-  size = header + bases + bases.ceil_div(width) * ending.size
+  (header, ending) = (1_000, each("\n", "\r\n"))
+  size = header + max_bases + max_bases.ceil_div(width) * ending.size
   expect upload_limits.max_body is some(limit) and size <= limit
 }
 

@@ -13,7 +13,7 @@ import time
 import urllib.error
 import urllib.request
 
-MAX_UPLOAD = 256_000_000
+MAX_BASES = 256_000_000
 PAIRS = dict(zip("ACGT", "TGCA"))
 MEANINGS = dict(zip("ACGTRYSWKMBDHVN", "A C G T AG CT CG AT GT AC CGT AGT ACT ACG ACGT".split()))
 STOPS = {tuple("TAA"), tuple("TAG"), tuple("TGA")}
@@ -130,7 +130,7 @@ def as_fasta(bases):
 clear = random_bases(2_000_000, b"CGcgSN")
 first = clear + mixed_bases(50_000) + random_bases(50_000, b"ACGT")
 second = clear + mixed_bases(50_000)
-second += random_bases(MAX_UPLOAD - len(second), b"ACGTacgt")
+second += random_bases(MAX_BASES - len(second), b"ACGTacgt")
 
 models = [make_exons(1, [200] * 4_999 + [199], strand) for strand in "+-"]
 for _ in range(600):
@@ -146,9 +146,8 @@ with server(night_begins_at=time.time() + 12 * 3600):
     project = succeed("POST", "/projects", {"name": "Wheat"})["id"]
     stored = succeed("PUT", "/references/chr1/1", as_fasta(first))
     assert stored["md5"] == hashlib.md5(first.upper()).hexdigest()
-    assert succeed("PUT", "/references/chr1/2", second)["length"] == MAX_UPLOAD
-    human_chr1 = second[:248_956_422]
-    assert succeed("PUT", "/references/human/1", as_fasta(human_chr1))["length"] == len(human_chr1)
+    assert call("PUT", "/references/chr1/2", second + b"A")[0] == 413
+    assert succeed("PUT", "/references/chr1/2", as_fasta(second))["length"] == MAX_BASES
 
     def submit(exons, gene="Ppd1"):
         model = {"gene": gene, "reference": "chr1", "version": 1, "exons": exons}
