@@ -1,5 +1,5 @@
 import tasks
-import server/scenarios { becomes_true, day, kill, start, wait }
+import server/scenarios { TestClient, becomes_true, day, kill, start, wait }
 import server/test_db
 import ./copies { start_second_copy }
 import ./models { broken, intact, send_model, with_project }
@@ -166,6 +166,34 @@ test "a copy finishes the batch that another died with" {
     )
 
     expect count_behind(2) == 1
+    expect_rechecked(2)
+  })
+}
+
+// Gives each of `count` new references a model, and then a newer version.
+fn update_references(curator: TestClient, project: Str, count: Int) {
+  for number in 0..count {
+    name = "scaffold{number}"
+    publish(name, 1, intact)
+    expect send_model(curator, project, reference: name).status() == 201
+    publish(name, 2, broken)
+  }
+}
+
+test "a model can be submitted while many references are being rechecked" {
+  with_project((cy, project) => {
+    update_references(cy, project, 20)
+    skip(59m + 50s)
+    _ = tasks.all(
+      () => hold_models(30s),
+      () => {
+        wait(22s)
+        sent_at = Clock.now()
+        expect send_model(cy, project, reference: "scaffold0", version: 2).status() == 201
+        expect Clock.now() - sent_at < 1s
+      },
+    )
+
     expect_rechecked(2)
   })
 }
