@@ -6,6 +6,7 @@ import ./models { broken, intact, send_model, with_project }
 import ./projects { new_project }
 import ./references { publish }
 import ./search { genes_found }
+import ./sessions { signed_in }
 
 with scenarios
 
@@ -89,16 +90,30 @@ test "a recheck outlasts crashes and lost replies" {
   })
 }
 
+fn stay_open(edit tx: Tx, time: Duration) {
+  for _ in 0..time.seconds() {
+    wait(1s)
+    _ = tx.one<Int>("select 1")  // An idle transaction would be ended.
+  }
+}
+
 // Meanwhile a batch can be checked, but not saved. It's an update and not just a lock, so that a
 // save which was waiting has to be sent again, and a dead copy's is lost.
 fn hold_models(time: Duration) {
   with db.Pool = db.new_pool(), db.Db = test_db.of_scene() {
     db.transaction_no_retry(tx => {
       _ = tx.execute_and_count("update model set recheck = recheck")
-      for _ in 0..time.seconds() {
-        wait(1s)
-        _ = tx.one<Int>("select 1")  // An idle transaction would be ended.
-      }
+      stay_open(edit tx, time)
+    })
+  }
+}
+
+// Like `hold_models`, which would lose a conflict with a submission that's made meanwhile.
+fn lock_models(time: Duration) {
+  with db.Pool = db.new_pool(), db.Db = test_db.of_scene() {
+    db.transaction_no_retry(tx => {
+      _ = tx.all<Int>("select id from model for update")
+      stay_open(edit tx, time)
     })
   }
 }
@@ -180,17 +195,23 @@ fn update_references(curator: TestClient, project: Str, count: Int) {
   }
 }
 
-test "a model can be submitted while many references are being rechecked" {
+test "nobody waits for slow rechecks, however many references were updated" {
   with_project((cy, project) => {
-    update_references(cy, project, 20)
+    update_references(cy, project, each(1, 20, 60))
     skip(59m + 50s)
     _ = tasks.all(
-      () => hold_models(30s),
+      () => lock_models(30s),
       () => {
         wait(22s)
-        sent_at = Clock.now()
-        expect send_model(cy, project, reference: "scaffold0", version: 2).status() == 201
-        expect Clock.now() - sent_at < 1s
+        expect not test_db.rows("select id from st_jobs where status = 'running'").is_empty()
+
+        began_at = Clock.now()
+        sent = send_model(cy, project, gene: "late", reference: "scaffold0", version: 2)
+        expect cy.get("/models/{sent.int_at("id")}").status() == 200
+        expect genes_found(cy, "gene=late") == ["late"]
+        expect signed_in("cy").delete("/sessions/others").status() == 204
+        publish("chr2", 1, intact)
+        expect Clock.now() - began_at < 1s
       },
     )
 
