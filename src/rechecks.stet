@@ -36,7 +36,10 @@ fn queue_updated(edit tx: Tx) {
   for reference in updated { Batches {}.add(edit tx, reference, "") }
 }
 
-pub fn run_batches() { Batches {}.run(:exact, try_batch, save_batch) }
+// Each running job holds one of this copy's 16 connections, and requests need the rest.
+pub fn run_batches() {
+  Batches {}.run(:exact, try_batch, save_batch, jobs.Options { max_concurrent: 4 })
+}
 
 fn try_batch(reference: Text, _: jobs.Job<Text>) -> List<Rechecked> {
   db.snapshot(tx => check_batch(edit tx, reference))
