@@ -11,6 +11,22 @@
   can be accepted.
 - **Are there other genetic codes, or untranslated exons?** Stops are the standard code's, and every
   base of every exon is coding. A mitochondrial gene or a selenoprotein may be wrongly judged.
+- **How is a wrong upload withdrawn?** It can't be. A cut-off file or the wrong chromosome stays
+  open to submissions, and if version 20 is sent in place of 2, rechecks ignore 3 to 19.
+- **Should a model keep every fault?** Only its first is recorded, so a search by kind of error
+  misses a model that has that error further on.
+- **Which comes first, a broken frame or leaving the reference?** Leaving it does, so a model with a
+  wrong phase in exon 2 and exon 3 past the end is rejected at exon 3. It could name exon 2.
+- **May a model over a gap be accepted?** An uncertain codon isn't counted as a stop unless it has
+  to be one, so a model whose bases are all N is accepted. It could be rejected as uncheckable.
+- **Should a search ignore case?** "CY" signs in as cy, but `annotator=CY` finds nothing, and `ppd1`
+  doesn't find Ppd1. A misspelled filter, such as `gen=`, is ignored and not refused.
+- **May a curator add someone who hasn't accepted their invitation?** They may, and the admin can
+  then invite that name again, use the code and see the project. It could wait for acceptance.
+- **What about a forgotten password, or someone who leaves?** Nobody can reset a password or close
+  an account. If a project's only curator is gone, nobody can search it or change its members.
+- **Is it a secret how busy other projects are?** Ids are one sequence, so a gap shows how many
+  models were submitted elsewhere. Random ids would hide that.
 
 ## Rules that must always hold
 1. My model is never accepted if an exon's phase is wrong, if its coding length isn't a multiple of
@@ -26,9 +42,7 @@
 ## Other rules
 - A rejected model is saved, and its submission gets 201. A revision is a new model, and nothing
   edits or deletes an old one.
-- Models' ids are one sequence for all projects, so a gap shows how many were submitted elsewhere.
-- Only a model's first fault is recorded, so a search by kind of error finds it under that one. In
-  one exon, a wrong phase comes before a stop, and a stop before leftover bases.
+- In one exon, a wrong phase comes before a stop, and a stop before leftover bases.
 - A model that goes past the end of its reference is rejected for that before its frame is checked.
   The rejection names the first such exon along the strand.
 - A stop that spans a junction is in the exon that completes it. Leftover bases are the last exon's
@@ -47,4 +61,4 @@
 - A curator may add any account to their project. Searches and memberships match names exactly,
   including their case.
 - An invitation works once, within a week. A sign-in lasts 30 days, someone's 21st ends their least
-  recently used, and a new password ends them all. There's no way to reset a forgotten password.
+  recently used, and a new password ends them all.

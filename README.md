@@ -57,7 +57,7 @@ latest check against a newer version.
 | `POST /projects/:project/models` | A member | Checks and saves a model. It honors an `Idempotency-Key` |
 | `GET /models/:id` | Its annotator or a curator | Returns it, with its exons |
 | `GET /models` | Signed in | Searches by `gene`, `annotator`, `status`, `error`, `project`, `recheck_status` and `recheck_error`, newest first |
-| `GET /healthz` | Anyone | Says whether the server is ready |
+| `GET /healthz` | Anyone | Says whether this copy is serving. It doesn't ask the database |
 
 Lists, apart from that of sign-ins, come in pages of up to 100. Pass a page's `next` as `after`.
 
@@ -72,7 +72,8 @@ Lists, apart from that of sign-ins, come in pages of up to 100. Pass a page's `n
   order fails only if there are none, if they're on both strands or if two overlap.
 - The row that a submission inserts has its gene, reference, version and exons, and the verdict on
   those exons against that version. A recheck's verdict is on its model's exons and reference.
-- Reading an upload keeps every letter outside its header, in order, as an upper-case IUPAC code.
+- Reading an upload keeps every letter that isn't on a header line, in order, as an upper-case IUPAC
+  code. A line may end with LF, CR or both. Refusing a second sequence is only tested.
 
 No proof sees what Postgres does with a statement. So these take on trust that it stores what it's
 sent, and that one statement, in `references.fetch_excerpt`, returns the reference's length and the
@@ -99,5 +100,5 @@ a caller's models, and no statement changes a model's exons, version or status.
 - That a search finds all that it should, and that every route keeps projects apart. No reply
   depends on what's in a model that the caller may not see, though ids show how many there are.
 - That every model is rechecked against the newest version and has that verdict saved, even through
-  crashes, and with two copies of the server at work.
+  crashes, and with two copies of the server at work. Requests don't wait for slow rechecks.
 - That ended sign-ins and removed members are refused at once, on every copy.
