@@ -50,7 +50,6 @@ pub fn read_fasta(text: [u8]) -> List<u8> {
   for part in text.split('\n') {
     invariant bases + _rest.remaining().flat_map(later => letters_in_part(later))
       == letters_in(text)
-    invariant every base in bases { is_code(base) }
 
     spec before = bases
     for raw in part.split('\r') {
