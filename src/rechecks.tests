@@ -2,9 +2,9 @@ import tasks
 import server/scenarios { TestClient, becomes_true, day, kill, start, wait }
 import server/test_db
 import ./copies { start_second_copy }
-import ./models { broken, intact, send_model, with_project }
+import ./models { broken, exons_on, intact, send_model, with_project }
 import ./projects { new_project }
-import ./references { publish }
+import ./references { listed, publish, upload }
 import ./search { genes_found }
 import ./sessions { signed_in }
 
@@ -62,6 +62,41 @@ test "a recheck uses the highest version, and leaves other models alone" {
     skip(day * 3)  // The server is down for some nights, and catches up when it starts.
     expect_rechecked(4)
     expect genes_found(cy, "recheck_status=accepted") == ["elsewhere", "current", "old"]
+  })
+}
+
+test "an update below a mistyped version is refused, and one above it is rechecked" {
+  with_project((cy, project) => {
+    (admin, with_stop) = (signed_in("admin"), "ATGTAACCCTAA")
+    for version in [1, 20] {
+      expect upload(admin, "r", version, "ATGAAACCCTAA").status() == 201
+    }
+
+    sent = send_model(cy, project, exons_on(:forward, [(1, 12, 0)]), reference: "r")
+    expect sent.text_at("status") == "accepted"
+    path = "/models/{sent.int_at("id")}"
+
+    refused = upload(admin, "r", 3, with_stop)
+    expect refused.status() == 409
+    expect refused.text_at("code") == "not_newest" and refused.text_at("error").contains("20")
+    expect listed(cy) == [("chr1", 1), ("r", 1), ("r", 20)]
+
+    expect upload(admin, "r", 3, with_stop, "?older=true").status() == 201
+    again = ["", "?older=true"].map(query => upload(admin, "r", 3, with_stop, query))
+    expect again.all(reply => reply.status() == 409 and reply.text_at("code") == "version_exists")
+    skip(1h)
+    expect_rechecked(20)
+    expect cy.get(path).int_at("recheck.version") == 20
+    expect cy.get(path).text_at("recheck.status") == "accepted"
+
+    expect upload(admin, "r", 21, with_stop).status() == 201
+    skip(day)
+    expect_rechecked(21)
+    spoiled = cy.get(path)
+    expect spoiled.text_at("status") == "accepted" and spoiled.int_at("recheck.version") == 21
+    expect spoiled.text_at("recheck.status") == "rejected"
+    expect spoiled.text_at("recheck.rejection.kind") == "early_stop"
+    expect spoiled.int_at("recheck.rejection.exon") == 1
   })
 }
 

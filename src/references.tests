@@ -7,8 +7,17 @@ import ./transcript { Exon, Strand }
 
 with scenarios
 
-fn upload(sender: TestClient, name: Str, version: Int, fasta: Str) -> Reply {
-  sender.put("/references/{name}/{version}", fasta, :text)
+pub fn upload(sender: TestClient, name: Str, version: Int, fasta: Str, query: Str = "") -> Reply {
+  sender.put("/references/{name}/{version}{query}", fasta, :text)
+}
+
+// Returns the names and versions that are stored, in order.
+pub fn listed(client: TestClient) -> List<(Text, Int)> {
+  reply = client.get("/references")
+  List.filled_by(
+    reply.int_at("items.size"),
+    i => (reply.text_at("items.{i}.name"), reply.int_at("items.{i}.version")),
+  )
 }
 
 pub fn publish(name: Str, version: Int, bases: Str) {
