@@ -1,5 +1,7 @@
-import server/scenarios { Reply, TestClient, anonymous }
+import tasks
+import server/scenarios { Reply, TestClient, anonymous, wait }
 import server/test_db
+import ./copies { on_second, start_second_copy }
 import ./main { with_server }
 import ./people { joined }
 import ./sessions { signed_in }
@@ -65,6 +67,90 @@ test "a version never changes" {
     }
 
     expect signed_in("admin").get("/references").int_at("items.0.length") == 4
+  })
+}
+
+table Older | query: Str {
+  left_out  | ""
+  refused   | "?older=false"
+  allowed   | "?older=true"
+}
+
+type Chromosome = chr1 | chr2
+type FewVersions = Int where 1 <= it <= 12
+type Uploads = List<(Chromosome, FewVersions, Older)> where 10 <= it.size <= 30
+
+test "an upload is stored just when it's the newest, or is new and meant to be older" (
+  uploads: Uploads,
+) {
+  with_server(() => {
+    admin = signed_in("admin")
+    var stored = List<(Text, Int)>()
+    for (chromosome, version, older) in uploads {
+      versions = stored.filter(held => held.0 == chromosome.name).map(held => held.1)
+      reply = upload(admin, chromosome.name, version, "ACGT", older.query)
+      if versions.has(version) {
+        expect reply.status() == 409 and reply.text_at("code") == "version_exists"
+      } else if versions.max() is some(highest) and highest > version and older is not :allowed {
+        expect reply.status() == 409 and reply.text_at("code") == "not_newest"
+        expect reply.text_at("error").contains(" {highest}")
+      } else {
+        expect reply.status() == 201
+        stored.push((chromosome.name, version))
+      }
+
+      expect listed(admin) == stored.sorted()
+    }
+  })
+}
+
+// Returns what's stored once version 20 is.
+fn overtake(admin: TestClient, older: Older) -> List<(Text, Int)> {
+  expect upload(admin, "chr1", 20, "ACGT", older.query).status() == 201
+  listed(admin)
+}
+
+test "of uploads that race on two copies, the lower is stored first or not at all" {
+  with_server(() => {
+    _ = start_second_copy()
+    (admin, older) = (signed_in("admin"), each(Older.left_out, Older.allowed))
+    (lower, seen) = simulate(only: [], () => {
+      tasks.all(() => upload(admin, "chr1", 3, "ACGT"), () => overtake(on_second(admin), older))
+    })
+
+    expect lower.status() == if seen.has(("chr1", 3)) { 201 } else { 409 }
+    expect listed(admin) == seen
+  })
+}
+
+// Until this is rolled back, an upload of the same version waits, as if it were slow to store.
+fn stall_version_three(time: Duration) {
+  with db.Pool = db.new_pool(), db.Db = test_db.of_scene() {
+    db.transaction_no_retry(tx => {
+      _ = tx.execute_and_count("insert into reference values ('chr1', 3, '')")
+      wait(time)
+      tx.rollback()
+    })
+  }
+}
+
+test "a slow upload is refused if a higher version is stored meanwhile" {
+  with_server(() => {
+    (admin, older) = (signed_in("admin"), each(Older.left_out, Older.allowed))
+    (_, lower, seen) = tasks.all(
+      () => stall_version_three(2s),
+      () => {
+        wait(500ms)
+        upload(admin, "chr1", 3, "ACGT")
+      },
+      () => {
+        wait(1s)
+        overtake(admin, older)
+      },
+    )
+
+    expect seen == [("chr1", 20)] and listed(admin) == seen
+    expect lower.status() == 409 and lower.text_at("code") == "not_newest"
   })
 }
 
