@@ -12,7 +12,7 @@
 - **Are there other genetic codes, or untranslated exons?** Stops are the standard code's, and every
   base of every exon is coding. A mitochondrial gene or a selenoprotein may be wrongly judged.
 - **How is a wrong upload withdrawn?** It can't be. A cut-off file or the wrong chromosome stays
-  open to submissions, and if version 20 is sent in place of 2, rechecks ignore 3 to 19.
+  open to submissions.
 - **Should a model keep every fault?** Only its first is recorded, so a search by kind of error
   misses a model that has that error further on.
 - **Which comes first, a broken frame or leaving the reference?** Leaving it does, so a model with a
@@ -38,6 +38,8 @@
    restarts.
 5. My search never shows a model from a project that I don't belong to.
 6. Once I've ended my other sign-ins, nobody can use one of them, and my own goes on.
+7. An upload that gets 201 without `older=true` is that reference's newest version as it's stored,
+   even if others are being uploaded at the same time.
 
 ## Other rules
 - A rejected model is saved, and its submission gets 201. A revision is a new model, and nothing
@@ -52,8 +54,8 @@
   or names a version that doesn't exist.
 - A model may have 5,000 exons and 1,000,000 coding bases. A reference may have 256 million bases, in
   an upload of up to 270 MB. That holds any human chromosome, but not the largest plants'.
-- References are shared by all projects. A version is a whole number from 1, and the highest is the
-  newest. Sending one that exists gets 409.
+- References are shared by all projects. A version is a whole number from 1. Any value of `older`
+  but exactly `true` counts as not given.
 - A model that's submitted against an older version is rechecked the next night too. If the server
   is down at 02:00, the rechecks start when it's back.
 - A role is held in one project. An annotator's search finds only their own models, and whoever

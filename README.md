@@ -38,6 +38,10 @@ order, and are numbered from 1 along their strand. The kinds of error are `wrong
 that it names. Its `recheck`, once it has one, has the `version`, `status` and `rejection` of its
 latest check against a newer version.
 
+A reference's highest version is its newest. Uploading a lower one gets 409 `not_newest`, with the
+highest in its message. To add an old assembly on purpose, send `?older=true`. Models can name it,
+but none is rechecked against it. A version that exists gets 409 `version_exists` either way.
+
 | Route | Who | What |
 |-|-|-|
 | `POST /invitations` | The admin | Takes a `name`, and returns a `code` to hand over |
@@ -96,6 +100,8 @@ a caller's models, and no statement changes a model's exons, version or status.
 - Storing a reference and fetching its bases. Generated excerpts are compared with plain slices. A
   script compares the built server's verdicts with a plain version's, on the largest reference and
   models, with lower case and uncertain bases.
+- That an upload without `older=true` is stored only as the newest, even when uploads race on two
+  copies.
 - That valid uploads and submissions succeed, a rejection's wording, and showing a saved verdict.
 - That a search finds all that it should, and that every route keeps projects apart. No reply
   depends on what's in a model that the caller may not see, though ids show how many there are.

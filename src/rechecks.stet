@@ -49,11 +49,7 @@ data Behind is Row { id: Int, reference: Text, exons: AsText<List<Exon>> }
 data Rechecked { id: Int, verdict: Verdict }
 
 fn check_batch(edit tx: Tx, reference: Str) -> List<Rechecked> {
-  newest = row.required(
-    tx.one<Int>(
-      "select version from {access.references()} where name = {reference} order by version desc limit 1"
-    )
-  )
+  newest = references.newest_version(edit tx, reference)
   batch = tx.all<Behind>("""
     select id, reference, exons from {access.models_for_recheck()}
     where reference = {reference} and checked_version < {newest} limit {batch_size}

@@ -47,7 +47,7 @@ test "an update is rechecked at two at night, and no model's own status changes"
 test "a recheck uses the highest version, and leaves other models alone" {
   with_project((cy, project) => {
     publish("chr1", 3, "ggATGC")
-    publish("chr1", 2, intact)
+    publish("chr1", 2, intact, "?older=true")
     publish("chr2", 3, intact)
     _ = send_model(cy, project, gene: "old")
     _ = send_model(cy, project, gene: "current", version: 3)

@@ -6,6 +6,7 @@ import sql { Row }
 import server/db { Page, Tx }
 import server/http { Created, Request, SignedIn, Staff }
 import server/owned
+import server/row
 import server/verbs { Verbs }
 import ./access
 import ./dna
@@ -52,20 +53,51 @@ fn read_bases(fasta: [u8]) -> List<u8> {
   bases
 }
 
+// Only "true" counts. A Bool would also take "1", "on" and "yes".
+data UploadOptions is http.Query { older: Text = "" }
+
 fn add_version(
   admin: Staff<Text>,
   request: Request,
   name: ReferenceName,
   version: Version,
+  options: UploadOptions,
   fasta: http.Body,
 ) -> Created<Listing> {
   bases = request.compute(() => Frozen.of(read_bases(fasta.bytes)))
-  added = db.transaction(tx => tx.execute_one<Listing>("""
-    insert into {access.editable_references(admin)} (name, version, bases)
-    values ({name}, {version}, {bases[..]})
-    on conflict (name, version) do nothing returning name, version, length, md5
-    """))
-  Created(added else fail error.conflict("That version exists already.", code: "version_exists"))
+
+  // If these were serializable, uploads of different references would conflict, and be sent again.
+  db.read_committed(tx => {
+    added = tx.execute_one<Listing>("""
+      insert into {access.editable_references(admin)} (name, version, bases)
+      values ({name}, {version}, {bases[..]})
+      on conflict (name, version) do nothing returning name, version, length, md5
+      """)
+      else fail error.conflict("That version exists already.", code: "version_exists")
+
+    // A reference's uploads take turns from here until they commit, so the newest stays the newest.
+    _ = tx.execute_one<Text>(
+      "select pg_advisory_xact_lock(hashtext(current_schema() || {name}))::text"
+    )
+    newest = newest_version(edit tx, name)
+    if version < newest and options.older != "true" {
+      fail error.conflict(
+        "The highest version is {newest}. To add a lower one, send ?older=true.",
+        code: "not_newest",
+      )
+    }
+
+    Created(added)
+  })
+}
+
+// The reference has to exist.
+pub fn newest_version(edit tx: Tx, name: Str) -> Int {
+  row.required(
+    tx.one<Int>(
+      "select version from {access.references()} where name = {name} order by version desc limit 1"
+    )
+  )
 }
 
 // Returns none if there's no such version. No proof sees what a statement returns, so this one's

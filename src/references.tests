@@ -22,8 +22,8 @@ pub fn listed(client: TestClient) -> List<(Text, Int)> {
   )
 }
 
-pub fn publish(name: Str, version: Int, bases: Str) {
-  expect upload(signed_in("admin"), name, version, ">{name}\n{bases}\n").status() == 201
+pub fn publish(name: Str, version: Int, bases: Str, query: Str = "") {
+  expect upload(signed_in("admin"), name, version, ">{name}\n{bases}\n", query).status() == 201
 }
 
 test "the admin adds versions, which anyone who is signed in can list" {
@@ -31,7 +31,7 @@ test "the admin adds versions, which anyone who is signed in can list" {
     ann = joined("ann")
     expect upload(ann, "chr1", 1, "ACGT").status() == 403
     publish("chr1", 2, "ac\ngt")
-    publish("chr1", 1, "ACG")
+    publish("chr1", 1, "ACG", "?older=true")
     expect anonymous().get("/references").status() == 401
     expect ann.get("/references").json_at("items.1")
       == `{"name":"chr1","version":2,"length":4,"md5":"f1f8f4bf413b16ad135722aa4591043e"}`
@@ -73,6 +73,7 @@ test "a version never changes" {
 table Older | query: Str {
   left_out  | ""
   refused   | "?older=false"
+  inexact   | "?older=1"
   allowed   | "?older=true"
 }
 
@@ -123,22 +124,39 @@ test "of uploads that race on two copies, the lower is stored first or not at al
   })
 }
 
-// Until this is rolled back, an upload of the same version waits, as if it were slow to store.
-fn stall_version_three(time: Duration) {
+type Stage = inserting | committing
+
+// For this long, an upload of version 3 waits when it comes to that stage.
+fn stall_version_three(stage: Stage, time: Duration) {
   with db.Pool = db.new_pool(), db.Db = test_db.of_scene() {
+    _ = db.execute("""
+      create function stall() returns trigger language plpgsql
+      as 'begin perform pg_advisory_xact_lock(0); return new; end'
+      """)
+    _ = match stage {
+      :inserting => db.execute("""
+        create trigger stall before insert on reference
+        for each row when (new.version = 3) execute function stall()
+        """)
+      :committing => db.execute("""
+        create constraint trigger stall after insert on reference initially deferred
+        for each row when (new.version = 3) execute function stall()
+        """)
+    }
+
     db.transaction_no_retry(tx => {
-      _ = tx.execute_and_count("insert into reference values ('chr1', 3, '')")
+      _ = tx.execute_one<Text>("select pg_advisory_xact_lock(0)::text")
       wait(time)
-      tx.rollback()
     })
   }
 }
 
-test "a slow upload is refused if a higher version is stored meanwhile" {
+test "a slow upload is never stored after a higher version" {
   with_server(() => {
-    (admin, older) = (signed_in("admin"), each(Older.left_out, Older.allowed))
+    admin = signed_in("admin")
+    (stage, older) = (each(Stage.all), each(Older.left_out, Older.allowed))
     (_, lower, seen) = tasks.all(
-      () => stall_version_three(2s),
+      () => stall_version_three(stage, 2s),
       () => {
         wait(500ms)
         upload(admin, "chr1", 3, "ACGT")
@@ -149,8 +167,13 @@ test "a slow upload is refused if a higher version is stored meanwhile" {
       },
     )
 
-    expect seen == [("chr1", 20)] and listed(admin) == seen
-    expect lower.status() == 409 and lower.text_at("code") == "not_newest"
+    expect listed(admin) == seen
+    match stage {
+      :inserting => expect seen == [("chr1", 20)]
+        and lower.status() == 409
+        and lower.text_at("code") == "not_newest"
+      :committing => expect seen == [("chr1", 3), ("chr1", 20)] and lower.status() == 201
+    }
   })
 }
 
@@ -187,7 +210,8 @@ test "an excerpt is cut from the version that's named" (
   with_server(() => {
     fasta = letters.map(letter => letter.spelling).join("")
     publish("chr1", 2, fasta)
-    for (name, version) in [("chr1", 1), ("chr1", 3), ("chr2", 2)] { publish(name, version, "YYY") }
+    publish("chr1", 1, "YYY", "?older=true")
+    for (name, version) in [("chr1", 3), ("chr2", 2)] { publish(name, version, "YYY") }
 
     whole = fasta.bytes.upper_ascii()
     with db.Pool = db.new_pool(), db.Db = test_db.of_scene() {
