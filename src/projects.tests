@@ -11,7 +11,12 @@ pub fn new_project(curator: TestClient, name: Str = "Wheat") -> Text {
 }
 
 pub fn give_role(curator: TestClient, project: Str, name: Str, role: Role) -> Reply {
-  curator.put("{project}/members/{name}", json.encode(NewRole { role }))
+  curator.put("{project}/members/{name.percent_encode()}", json.encode(NewRole { role }))
+}
+
+pub fn member_names(member: TestClient, project: Str) -> List<Text> {
+  reply = member.get("{project}/members")
+  List.filled_by(reply.int_at("items.size"), i => reply.text_at("items.{i}.name"))
 }
 
 // Returns someone who has a new account, and this role in the project.

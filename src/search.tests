@@ -3,8 +3,9 @@ import server/two_worlds
 import ./main { with_server }
 import ./models { exons_on, intact, send_model, two_exons, with_project }
 import ./people { joined }
-import ./projects { give_role, new_project, recruited }
+import ./projects { give_role, member_names, new_project, recruited }
 import ./references { publish }
+import ./sessions { try_password }
 
 with scenarios
 
@@ -33,6 +34,39 @@ test "a curator searches by gene, annotator, status and kind of error, newest fi
 
     next = cy.get("/models?limit=2").text_at("next")
     expect genes_found(cy, "limit=2&after={next}") == ["sound"]
+  })
+}
+
+test "a person's name is found in any case, and a gene's only in its own" {
+  with_server(() => {
+    publish("chr1", 1, intact)
+    (ann, cy) = (joined("ann"), joined("cy"))
+    project = new_project(ann)
+    _ = recruited(ann, project, "di", :curator)
+    _ = send_model(ann, project)
+
+    expect give_role(ann, project, "CY", :annotator).status() == 204
+    expect member_names(ann, project) == ["ann", "cy", "di"]
+    id = send_model(cy, project).int_at("id")
+    found = ann.get("/models?annotator=CY")
+    expect found.int_at("items.size") == 1 and found.int_at("items.0.id") == id
+    expect found.text_at("items.0.annotator") == "cy"
+    expect genes_found(ann, "gene=ppd1").is_empty()
+
+    expect ann.delete("{project}/members/Cy").status() == 204
+    expect genes_found(cy).is_empty()
+  })
+}
+
+test "an accent counts in a person's name, and its case doesn't" {
+  with_project((cy, project) => {
+    _ = send_model(cy, project)
+    _ = send_model(recruited(cy, project, "Éa", :annotator), project, gene: "hers")
+    expect try_password("éA", "password of Éa").text_at("name") == "Éa"
+    expect try_password("Ea", "password of Éa").status() == 401
+    expect genes_found(cy, "annotator={"éA".percent_encode()}") == ["hers"]
+    expect cy.get("/models?annotator=Ea").status() == 200
+    expect genes_found(cy, "annotator=Ea").is_empty()
   })
 }
 
