@@ -1,5 +1,9 @@
-import server/scenarios { Reply, TestClient, anonymous, day, kill, start, wait }
+import unicode
+import server/scenarios { Reply, TestClient, anonymous, as_user, day, kill, start, wait }
 import ./main { with_server }
+import ./models { send_model, with_project }
+import ./projects { give_role, member_names }
+import ./search { genes_found }
 import ./sessions { signed_in, try_password }
 
 with scenarios
@@ -54,5 +58,45 @@ test "a new password takes the old one" {
     expect ann.put("/password", known).status() == 200
     expect try_password("ann", "password of ann").status() == 401
     expect try_password("ann", "a better secret").status() == 200
+  })
+}
+
+// Some of these would be one name, by another way of ignoring case.
+const close_names: List<Text> = ["Éa", "Ea", "ß", "SS", "İ", "i", "ΟΔΟΣ", "a b", "Jo@lab.org"]
+
+fn spellings_of(name: Str) -> List<Text> {
+  [
+    name,
+    unicode.lower(name),
+    unicode.upper(name),
+    name.replace("É", "e\u{301}").replace("S", "ſ").replace(" ", "  "),
+    " {name}\t",
+    "{name}\u{a0}",
+    "{name}%",
+  ]
+}
+
+test "each route that takes a name finds the account that sign-in does, and no other" {
+  with_project((cy, project) => {
+    (admin, password) = (signed_in("admin"), "one password for all")
+    for name in close_names {
+      expect use_code(send_invitation(admin, name).text_at("code"), password).status() == 204
+      expect give_role(cy, project, name, :annotator).status() == 204
+      person = as_user("annotator").with_login(try_password(name, password))
+      expect send_model(person, project, gene: name).status() == 201
+      expect cy.delete("{project}/members/{name.percent_encode()}").status() == 204
+    }
+
+    for typed in close_names.flat_map(name => spellings_of(name)) {
+      reply = try_password(typed, password)
+      found: List<Text> = if reply.status() == 200 { [reply.text_at("name")] } else { [] }
+      status = if found.is_empty() { 404 } else { 204 }
+
+      expect genes_found(cy, "annotator={typed.percent_encode()}") == found
+      expect give_role(cy, project, typed, :annotator).status() == status
+      expect member_names(cy, project).filter(name => name != "cy") == found
+      expect cy.delete("{project}/members/{typed.percent_encode()}").status() == status
+      expect member_names(cy, project) == ["cy"]
+    }
   })
 }
