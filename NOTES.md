@@ -19,8 +19,7 @@
   wrong phase in exon 2 and exon 3 past the end is rejected at exon 3. It could name exon 2.
 - **May a model over a gap be accepted?** An uncertain codon isn't counted as a stop unless it has
   to be one, so a model whose bases are all N is accepted. It could be rejected as uncheckable.
-- **Should a search ignore case?** "CY" signs in as cy, but `annotator=CY` finds nothing, and `ppd1`
-  doesn't find Ppd1. A misspelled filter, such as `gen=`, is ignored and not refused.
+- **Should a misspelled filter be refused?** One such as `gen=` is ignored.
 - **May a curator add someone who hasn't accepted their invitation?** They may, and the admin can
   then invite that name again, use the code and see the project. It could wait for acceptance.
 - **What about a forgotten password, or someone who leaves?** Nobody can reset a password or close
@@ -60,7 +59,6 @@
   is down at 02:00, the rechecks start when it's back.
 - A role is held in one project. An annotator's search finds only their own models, and whoever
   leaves a project loses sight of theirs. The admin sees no project without belonging to it.
-- A curator may add any account to their project. Searches and memberships match names exactly,
-  including their case.
+- A curator may add any account to their project.
 - An invitation works once, within a week. A sign-in lasts 30 days, someone's 21st ends their least
   recently used, and a new password ends them all.

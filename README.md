@@ -63,6 +63,10 @@ but none is rechecked against it. A version that exists gets 409 `version_exists
 | `GET /models` | Signed in | Searches by `gene`, `annotator`, `status`, `error`, `project`, `recheck_status` and `recheck_error`, newest first |
 | `GET /healthz` | Anyone | Says whether this copy is serving. It doesn't ask the database |
 
+A search by `annotator`, giving a role and removing a member find the account that sign-in would,
+so "CY" is cy, but "Ea" isn't Éa. Replies have the account's own spelling. A `gene` has to match
+exactly, since `dl` and `Dl` are different genes.
+
 Lists, apart from that of sign-ins, come in pages of up to 100. Pass a page's `next` as `after`.
 
 ## What's proved, and what isn't
@@ -105,6 +109,7 @@ a caller's models, and no statement changes a model's exons, version or status.
 - That valid uploads and submissions succeed, a rejection's wording, and showing a saved verdict.
 - That a search finds all that it should, and that every route keeps projects apart. No reply
   depends on what's in a model that the caller may not see, though ids show how many there are.
+- That a person's name finds the same account in each route as at sign-in.
 - That every model is rechecked against the newest version and has that verdict saved, even through
   crashes, and with two copies of the server at work. Requests don't wait for slow rechecks.
 - That ended sign-ins and removed members are refused at once, on every copy.

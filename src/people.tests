@@ -70,7 +70,7 @@ fn spellings_of(name: Str) -> List<Text> {
     unicode.lower(name),
     unicode.upper(name),
     name.replace("É", "e\u{301}").replace("S", "ſ").replace(" ", "  "),
-    " {name}\t",
+    " {name} ",
     "{name}\u{a0}",
     "{name}%",
   ]

@@ -3,7 +3,9 @@ import error
 import json { Json }
 import sql { Row }
 import server/db { Page, Tx }
-import server/http { Created, SignedIn }
+import server/http { CallKey, Created, SignedIn }
+import server/members
+import server/members_sql
 import server/owned
 import server/row
 import server/row_ids { Id }
@@ -14,8 +16,10 @@ pub fn add_routes(edit router: http.Router<Text>) {
   router.change("POST /projects", add_project)
   router.query("GET /projects", list_projects)
   router.query("GET /projects/:project/members", list_members)
-  router.change("PUT /projects/:project/members/:name", set_member)
-  router.change("DELETE /projects/:project/members/:name", remove_member)
+
+  // The library finds an account outside a transaction. None is ever renamed or removed.
+  router.change_after("PUT /projects/:project/members/:name", find_appointee, set_member)
+  router.change_after("DELETE /projects/:project/members/:name", find_leaver, remove_member)
 }
 
 type ProjectName = Text where 1 <= it.char_count() <= 200
@@ -49,23 +53,27 @@ fn list_members(member: Member, edit tx: Tx, paging: owned.Wanted<100>) -> Page<
   tx.page<Colleague>(rows, "name", paging.page())
 }
 
-fn account_id(edit tx: Tx, name: Str) -> Text {
-  tx.one<Text>("select id from {access.names()} where name = {name}")
-    else fail error.not_found("nobody has that name")
+fn find_account(name: Str) -> members.Member {
+  members_sql.by_name(name) else fail error.not_found("nobody has that name")
 }
 
 data NewRole is Json { role: Role }
+data Appointment { who: Text, role: Role }
+
+fn find_appointee(_: Curator, take _key: CallKey, name: Str, new: NewRole) -> Appointment {
+  Appointment { who: find_account(name).id, role: new.role }
+}
 
 // Here and below, the database refuses to leave a project without a curator.
-fn set_member(curator: Curator, edit tx: Tx, name: Str, new: NewRole) {
-  who = account_id(edit tx, name)
+fn set_member(curator: Curator, edit tx: Tx, new: Appointment) {
   tx.execute("""
-    insert into {access.editable_seats(curator)} (who, role) values ({who}, {new.role})
+    insert into {access.editable_seats(curator)} (who, role) values ({new.who}, {new.role})
     on conflict (tenant, who) do update set role = excluded.role
     """)
 }
 
-fn remove_member(curator: Curator, edit tx: Tx, name: Str) {
-  who = account_id(edit tx, name)
+fn find_leaver(_: Curator, take _key: CallKey, name: Str) -> Text { find_account(name).id }
+
+fn remove_member(curator: Curator, edit tx: Tx, who: Text) {
   tx.must_change("delete from {access.editable_seats(curator)} where who = {who}")
 }

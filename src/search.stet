@@ -3,16 +3,17 @@
 import filters { Filter }
 import sql { Row }
 import server/auth
-import server/db { Page, Tx }
+import server/db { Page }
 import server/db_query { column }
 import server/http { SignedIn }
+import server/members_sql
 import server/owned
 import server/verbs { Verbs }
 import ./access
 import ./models { Summary }
 import ./verdict { ErrorKind, Status }
 
-pub fn add_routes(edit router: http.Router<Text>) { router.query("GET /models", search_models) }
+pub fn add_routes(edit router: http.Router<Text>) { router.read("GET /models", search_models) }
 
 // A model has to match each one that's given.
 data Search is http.Query {
@@ -24,6 +25,9 @@ data Search is http.Query {
   recheck_status: Status? = none,
   recheck_error: ErrorKind? = none,
 }
+
+// Spells a name as its account does, if sign-in would find one by it.
+fn own_spelling(name: Str) -> Text { members_sql.by_name(name)?.name else name }
 
 fn Search.filter(self) -> Filter {
   wanted: List<(Str, Str?)> = [
@@ -79,7 +83,6 @@ fn searchable_models(me: auth.Owner) -> db_query.Table {
 
 fn search_models(
   caller: SignedIn<Text>,
-  edit tx: Tx,
   search: Search,
   paging: owned.Wanted<100>,
 ) -> Page<Summary> {
@@ -90,10 +93,14 @@ fn search_models(
     }
   }
 
+  // The library finds an account outside a transaction, which is why this route isn't a `query`.
+  filter = Search { ..search, annotator: search.annotator.map(name => own_spelling(name)) }.filter()
+
   newest_first = [filters.Sort { path: ["id"], descending: true }]
-  query =
-    db_query.build("models", search.filter(), newest_first, _ => searchable_models(caller.owner()))
-  page = query.page_in<Summary>(edit tx, paging.page())
-  models.confirm_visible(edit tx, caller.owner(), page.items)
-  page
+  query = db_query.build("models", filter, newest_first, _ => searchable_models(caller.owner()))
+  db.snapshot(tx => {
+    page = query.page_in<Summary>(edit tx, paging.page())
+    models.confirm_visible(edit tx, caller.owner(), page.items)
+    page
+  })
 }

@@ -1,3 +1,4 @@
+import tasks
 import server/scenarios { TestClient }
 import server/two_worlds
 import ./main { with_server }
@@ -67,6 +68,22 @@ test "an accent counts in a person's name, and its case doesn't" {
     expect genes_found(cy, "annotator={"éA".percent_encode()}") == ["hers"]
     expect cy.get("/models?annotator=Ea").status() == 200
     expect genes_found(cy, "annotator=Ea").is_empty()
+  })
+}
+
+test "more callers than there are connections can look a name up at once" {
+  with_project((cy, project) => {
+    _ = send_model(recruited(cy, project, "ann", :annotator), project)
+    began_at = Clock.now()
+    _ = tasks.map_index(40, i => {
+      if i % 2 == 0 {
+        expect genes_found(cy, "annotator=ANN") == ["Ppd1"]
+      } else {
+        expect give_role(cy, project, "ANN", :annotator).status() == 204
+      }
+    })
+
+    expect Clock.now() - began_at < 5s
   })
 }
 
