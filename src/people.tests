@@ -17,12 +17,16 @@ fn use_code(code: Str, password: Str) -> Reply {
   anonymous().post("/invitations/accept", body)
 }
 
-// Returns someone who has a new account, and is signed in.
-pub fn joined(name: Str) -> TestClient {
-  code = send_invitation(signed_in("admin"), name).text_at("code")
+// Returns the invitation's code.
+pub fn invited(name: Str) -> Text { send_invitation(signed_in("admin"), name).text_at("code") }
+
+pub fn accepted(name: Str, code: Str) -> TestClient {
   expect use_code(code, "password of {name}").status() == 204
   signed_in(name)
 }
+
+// Returns someone who has a new account, and is signed in.
+pub fn joined(name: Str) -> TestClient { accepted(name, invited(name)) }
 
 test "only the admin invites, and never over an account that's in use" {
   with_server(() => {

@@ -1,7 +1,7 @@
 import tasks
 import server/scenarios { Reply, TestClient }
 import ./main { with_server }
-import ./people { joined }
+import ./people { accepted, invited, joined }
 
 with scenarios
 
@@ -39,6 +39,21 @@ test "whoever starts a project curates it, and adds and removes its members" {
     expect cy.delete("{project}/members/ann").status() == 204
     expect ann.get("{project}/members").status() == 404
     expect ann.get("/projects").int_at("items.size") == 0
+  })
+}
+
+test "someone is given a role only once they've accepted their invitation" {
+  with_server(() => {
+    ann = joined("ann")
+    project = new_project(ann)
+    code = invited("di")
+    refused = give_role(ann, project, "di", :curator)
+    expect refused.status() == 409
+    expect refused.text_at("code") == "not_accepted" and member_names(ann, project) == ["ann"]
+
+    _ = accepted("di", code)
+    expect give_role(ann, project, "di", :curator).status() == 204
+    expect give_role(ann, project, "nobody", :curator).status() == 404
   })
 }
 
