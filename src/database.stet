@@ -12,6 +12,9 @@ pub const accounts: members_sql.Accounts = members_sql.Accounts {
   options: members.Options { record_devices: true },
 }
 
+const has_accepted: Literal =
+  "exists (select 1 from st_member where id = new.who and login <> 'invited')"
+
 pub type Migrations {}
 
 // At startup the server runs any of these that it hasn't run before. To change a table, add a step
@@ -77,5 +80,8 @@ pub Migrations is db.Schema {
         create index model_by_checked_version on model (reference, checked_version)
         """,
     ),
+    // These are about writes, since a membership from before them may be an invitee's.
+    db_rules.on_insert("new_member_has_accepted", "st_seat", has_accepted),
+    db_rules.on_update("changed_member_has_accepted", "st_seat", has_accepted),
   ]
 }

@@ -1,5 +1,7 @@
 import tasks
+import server/db { Schema }
 import server/scenarios { Reply, TestClient }
+import server/test_db
 import ./main { with_server }
 import ./people { accepted, invited, joined }
 
@@ -80,5 +82,22 @@ test "a project keeps a curator, even if two leave at once" {
     })
 
     expect statuses.sorted() == [204, 409]
+  })
+}
+
+test "no statement gives a role to an invitee" {
+  with_server(() => {
+    ann = joined("ann")
+    _ = recruited(ann, new_project(ann), "bo", :annotator)
+    _ = invited("di")
+    with db.Pool = db.new_pool(), db.Db = test_db.of_scene() {
+      expect db.execute("""
+        insert into st_seat (tenant, who, role)
+        select project.id, st_member.id, 'curator' from project, st_member where st_member.name = 'di'
+        """) fails error.Error { status: 500, .. }
+      expect db.execute("""
+        update st_seat set who = (select id from st_member where name = 'di') where role = 'annotator'
+        """) fails error.Error { status: 500, .. }
+    }
   })
 }
