@@ -20,8 +20,6 @@
 - **May a model over a gap be accepted?** An uncertain codon isn't counted as a stop unless it has
   to be one, so a model whose bases are all N is accepted. It could be rejected as uncheckable.
 - **Should a misspelled filter be refused?** One such as `gen=` is ignored.
-- **May a curator add someone who hasn't accepted their invitation?** They may, and the admin can
-  then invite that name again, use the code and see the project. It could wait for acceptance.
 - **What about a forgotten password, or someone who leaves?** Nobody can reset a password or close
   an account. If a project's only curator is gone, nobody can search it or change its members.
 - **Is it a secret how busy other projects are?** Ids are one sequence, so a gap shows how many
@@ -39,6 +37,7 @@
 6. Once I've ended my other sign-ins, nobody can use one of them, and my own goes on.
 7. An upload that gets 201 without `older=true` is that reference's newest version as it's stored,
    even if others are being uploaded at the same time.
+8. Nobody is given a role before they have accepted their invitation.
 
 ## Other rules
 - A rejected model is saved, and its submission gets 201. A revision is a new model, and nothing
@@ -59,6 +58,7 @@
   is down at 02:00, the rechecks start when it's back.
 - A role is held in one project. An annotator's search finds only their own models, and whoever
   leaves a project loses sight of theirs. The admin sees no project without belonging to it.
-- A curator may add any account to their project.
+- A curator may add anyone who has accepted their invitation. An invitee's membership from before
+  that rule stays, and can be removed but not changed. It counts as the project's curator if it's one.
 - An invitation works once, within a week. A sign-in lasts 30 days, someone's 21st ends their least
   recently used, and a new password ends them all.

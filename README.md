@@ -63,6 +63,10 @@ but none is rechecked against it. A version that exists gets 409 `version_exists
 | `GET /models` | Signed in | Searches by `gene`, `annotator`, `status`, `error`, `project`, `recheck_status` and `recheck_error`, newest first |
 | `GET /healthz` | Anyone | Says whether this copy is serving. It doesn't ask the database |
 
+**Whoever holds an invitation's code can become that person.** That includes the admin, who can get
+a new code for anyone who hasn't accepted. Giving such a person a role gets 409 `not_accepted`. The
+service can't tell who used a code, so wait to hear from someone that they're in before you add them.
+
 A search by `annotator`, giving a role and removing a member find the account that sign-in would,
 so "CY" is cy, but "Ea" isn't Éa. Replies have the account's own spelling. A `gene` has to match
 exactly, since `dl` and `Dl` are different genes.
@@ -95,7 +99,8 @@ bases under the exons. They don't say that a request succeeds.
 - The bases that were fetched are from a row with the name and version that were asked for.
 
 **Checked by the database at each write:** a version of a reference is never updated, a model names
-a version that exists, an accepted model has no rejection, and a project has a curator.
+a version that exists, an accepted model has no rejection, a project has a curator, and whoever is
+given a role has accepted their invitation.
 
 **Checked as it's built:** only the three routes for models call the functions that give access to
 a caller's models, and no statement changes a model's exons, version or status.

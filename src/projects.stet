@@ -61,7 +61,12 @@ data NewRole is Json { role: Role }
 data Appointment { who: Text, role: Role }
 
 fn find_appointee(_: Curator, take _key: CallKey, name: Str, new: NewRole) -> Appointment {
-  Appointment { who: find_account(name).id, role: new.role }
+  account = find_account(name)
+  if account.invited {
+    fail error.conflict("They haven't accepted their invitation yet.", code: "not_accepted")
+  }
+
+  Appointment { who: account.id, role: new.role }
 }
 
 // Here and below, the database refuses to leave a project without a curator.

@@ -2,7 +2,8 @@ import tasks
 import server/db { Schema }
 import server/scenarios { Reply, TestClient }
 import server/test_db
-import ./main { with_server }
+import ./database { Migrations }
+import ./main { environment, with_server }
 import ./people { accepted, invited, joined }
 
 with scenarios
@@ -99,5 +100,35 @@ test "no statement gives a role to an invitee" {
         update st_seat set who = (select id from st_member where name = 'di') where role = 'annotator'
         """) fails error.Error { status: 500, .. }
     }
+  })
+}
+
+// The migrations that came before those two rules allowed this.
+const steps_before_rules = 14
+const invitee_as_curator: Sql = """
+  insert into st_member (id, name, login_name, stamp, login) values ('m1', 'di', 'di', '', 'invited');
+  insert into st_seat (tenant, who, role) values ('tenant:old', 'm1', 'curator');
+  insert into project values ('tenant:old', 'Wheat')
+  """
+
+test "an invitee's old membership stays as it is, and can be removed" {
+  steps = Migrations.steps[..steps_before_rules]
+  test_db.run(main.main, steps, settings: environment, inserts: [invitee_as_curator], () => {
+    (ann, project) = (joined("ann"), "/projects/tenant:old")
+    with db.Pool = db.new_pool(), db.Db = test_db.of_scene() {
+      _ = db.execute("""
+        insert into st_seat (tenant, who, role)
+        select 'tenant:old', id, 'curator' from st_member where name = 'ann'
+        """)
+    }
+
+    _ = recruited(ann, project, "bo", :annotator)
+    for role in Role.all {
+      expect give_role(ann, project, "DI", role).text_at("code") == "not_accepted"
+    }
+
+    expect ann.get("{project}/members").json_at("items.2") == `{"name":"di","role":"curator"}`
+    expect ann.delete("{project}/members/DI").status() == 204
+    expect member_names(ann, project) == ["ann", "bo"]
   })
 }
