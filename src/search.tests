@@ -38,6 +38,19 @@ test "a curator searches by gene, annotator, status and kind of error, newest fi
   })
 }
 
+test "a misspelled filter is refused, and an empty one isn't given" {
+  with_project((cy, project) => {
+    _ = send_model(cy, project)
+    misspelled = cy.get("/models?stauts=rejected")
+    expect misspelled.status() == 400
+    expect misspelled.text_at("field") == "stauts"
+
+    two_unknown = cy.get("/models?gene=Ppd1&reference=&Status=accepted")
+    expect two_unknown.status() == 400 and two_unknown.text_at("field") == "reference"
+    expect genes_found(cy, "gene=&status=accepted&limit=1") == ["Ppd1"]
+  })
+}
+
 test "a person's name is found in any case, and a gene's only in its own" {
   with_server(() => {
     publish("chr1", 1, intact)
