@@ -51,6 +51,47 @@ test "a misspelled filter is refused, and an empty one isn't given" {
   })
 }
 
+// In the scenes below, each of these has a value that leaves out the one model.
+const unmet_filters: List<(Text, Text)> = [
+  ("project", "other"),
+  ("gene", "Vrn1"),
+  ("annotator", "admin"),
+  ("status", "rejected"),
+  ("error", "early_stop"),
+  ("recheck_status", "accepted"),
+  ("recheck_error", "early_stop"),
+]
+
+test "each filter narrows a search just when it has a value, however its name is escaped" {
+  with_project((cy, project) => {
+    _ = send_model(cy, project)
+    for (name, value) in unmet_filters {
+      for sent in [name, "%{Int(name[0]).hex(2)}{name[1..]}"] {
+        expect genes_found(cy, "{sent}={value}").is_empty()
+        expect genes_found(cy, "{sent}=") == ["Ppd1"]
+        expect cy.get("/models?{sent}=&{name}={value}").status() == 400
+      }
+    }
+  })
+}
+
+type Names = List<Text> where it.size <= 10
+
+test "any other parameter is refused by its name, whatever is around it" (drawn: Names) {
+  with_project((cy, _) => {
+    known = unmet_filters.map(filter => filter.0) + ["after", "limit"]
+    near = known.flat_map(name => [name.upper_ascii(), "{name} ", "{name}[]", name[1..]])
+    columns: List<Text> = ["id", "reference", "version", "annotator_id", "recheck"]
+    for name in (near + columns + drawn).filter(name => name != "" and not known.has(name)) {
+      sent = name.percent_encode()
+      for query in [sent, "gene=a&{sent}=&other=1", "status=fine&limit=0&{sent}=x"] {
+        reply = cy.get("/models?{query}")
+        expect reply.status() == 400 and reply.text_at("field") == name
+      }
+    }
+  })
+}
+
 test "a person's name is found in any case, and a gene's only in its own" {
   with_server(() => {
     publish("chr1", 1, intact)
