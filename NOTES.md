@@ -19,7 +19,6 @@
   wrong phase in exon 2 and exon 3 past the end is rejected at exon 3. It could name exon 2.
 - **May a model over a gap be accepted?** An uncertain codon isn't counted as a stop unless it has
   to be one, so a model whose bases are all N is accepted. It could be rejected as uncheckable.
-- **Should a misspelled filter be refused?** One such as `gen=` is ignored.
 - **What about a forgotten password, or someone who leaves?** Nobody can reset a password or close
   an account. If a project's only curator is gone, nobody can search it or change its members.
 - **Is it a secret how busy other projects are?** Ids are one sequence, so a gap shows how many
@@ -33,7 +32,8 @@
    whatever has happened to that reference since.
 4. After a reference is updated, every model on it is rechecked overnight, even if the server
    restarts.
-5. My search never shows a model from a project that I don't belong to.
+5. My search never ignores a parameter that has a value, and never shows a model from a project that
+   I don't belong to.
 6. Once I've ended my other sign-ins, nobody can use one of them, and my own goes on.
 7. An upload that gets 201 without `older=true` is that reference's newest version as it's stored,
    even if others are being uploaded at the same time.
@@ -58,6 +58,8 @@
   is down at 02:00, the rechecks start when it's back.
 - A role is held in one project. An annotator's search finds only their own models, and whoever
   leaves a project loses sight of theirs. The admin sees no project without belonging to it.
+- A search names an unknown parameter before any bad value. One with no name, as in `?=x`, gets 400
+  with no `field`. Other routes ignore parameters that they don't know.
 - A curator may add anyone who has accepted their invitation. An invitee's membership from before
   that rule stays, and can be removed but not changed. It counts as the project's curator if it's one.
 - An invitation works once, within a week. A sign-in lasts 30 days, someone's 21st ends their least

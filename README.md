@@ -67,6 +67,9 @@ but none is rechecked against it. A version that exists gets 409 `version_exists
 a new code for anyone who hasn't accepted. Giving such a person a role gets 409 `not_accepted`. The
 service can't tell who used a code, so wait to hear from someone that they're in before you add them.
 
+A search takes only its seven filters, `after` and `limit`, spelled exactly. Any other parameter gets
+400, even if it's empty, and the reply's `field` names the first. An empty filter counts as not given.
+
 A search by `annotator`, giving a role and removing a member find the account that sign-in would,
 so "CY" is cy, but "Ea" isn't Éa. Replies have the account's own spelling. A `gene` has to match
 exactly, since `dl` and `Dl` are different genes.
@@ -114,6 +117,7 @@ a caller's models, and no statement changes a model's exons, version or status.
 - That valid uploads and submissions succeed, a rejection's wording, and showing a saved verdict.
 - That a search finds all that it should, and that every route keeps projects apart. No reply
   depends on what's in a model that the caller may not see, though ids show how many there are.
+- That a search uses or refuses each parameter that has a value.
 - That a person's name finds the same account in each route as at sign-in.
 - That every model is rechecked against the newest version and has that verdict saved, even through
   crashes, and with two copies of the server at work. Requests don't wait for slow rechecks.

@@ -1,11 +1,13 @@
 // Searching submissions. The rows come from `access.visible_models`, and a search only narrows
 // them.
+import error
 import filters { Filter }
 import sql { Row }
+import url
 import server/auth
 import server/db { Page }
 import server/db_query { column }
-import server/http { SignedIn }
+import server/http { Later, Request, SignedIn }
 import server/members_sql
 import server/owned
 import server/verbs { Verbs }
@@ -26,11 +28,9 @@ data Search is http.Query {
   recheck_error: ErrorKind? = none,
 }
 
-// Spells a name as its account does, if sign-in would find one by it.
-fn own_spelling(name: Str) -> Text { members_sql.by_name(name)?.name else name }
-
-fn Search.filter(self) -> Filter {
-  wanted: List<(Str, Str?)> = [
+// Each filter's parameter has the name of the field that it's compared with.
+fn Search.by_name(self) -> List<(Str, Str?)> {
+  [
     ("project", @project),
     ("gene", @gene),
     ("annotator", @annotator),
@@ -39,9 +39,29 @@ fn Search.filter(self) -> Filter {
     ("recheck_status", @recheck_status?.name),
     ("recheck_error", @recheck_error?.name),
   ]
+}
 
+fn Search.filter(self) -> Filter {
+  wanted = @by_name()
   :all_of(wanted.filter_map(((field, value)) => filters.compare(field, :equal, :text(try value))))
 }
+
+fn is_parameter(name: Str) -> Bool {
+  name is "after" | "limit" or Search {}.by_name().any(((field, _)) => field == name)
+}
+
+// The library would skip them, and the search would then find more than was asked for.
+fn refuse_other_parameters(request: Request) {
+  (_, query) = request.target().cut('?')
+  for param in url.parse_query(query else "") {
+    if not is_parameter(param.name) {
+      fail error.with_field(error.bad_request("a search has no such parameter"), param.name)
+    }
+  }
+}
+
+// Spells a name as its account does, if sign-in would find one by it.
+fn own_spelling(name: Str) -> Text { members_sql.by_name(name)?.name else name }
 
 data Searchable is Row {
   summary: Summary,
@@ -83,8 +103,9 @@ fn searchable_models(me: auth.Owner) -> db_query.Table {
 
 fn search_models(
   caller: SignedIn<Text>,
-  search: Search,
-  paging: owned.Wanted<100>,
+  request: Request,
+  given: Later<Search>,
+  given_paging: Later<owned.Wanted<100>>,
 ) -> Page<Summary> {
   // **No model from a project that the caller doesn't belong to,** whatever the query returns.
   claim if succeeds {
@@ -92,6 +113,9 @@ fn search_models(
       every model in result.items { models.may_see(caller.owner().id, memberships, model) }
     }
   }
+
+  refuse_other_parameters(request)
+  (search, paging) = (given.read(), given_paging.read())
 
   // The library finds an account outside a transaction, which is why this route isn't a `query`.
   filter = Search { ..search, annotator: search.annotator.map(name => own_spelling(name)) }.filter()

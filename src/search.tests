@@ -6,7 +6,7 @@ import ./models { exons_on, intact, send_model, two_exons, with_project }
 import ./people { joined }
 import ./projects { give_role, member_names, new_project, recruited }
 import ./references { publish }
-import ./sessions { try_password }
+import ./sessions { signed_in, try_password }
 
 with scenarios
 
@@ -51,7 +51,7 @@ test "a misspelled filter is refused, and an empty one isn't given" {
   })
 }
 
-// In the scenes below, each of these has a value that leaves out the one model.
+// Each value leaves out the model that `send_model` sends by default.
 const unmet_filters: List<(Text, Text)> = [
   ("project", "other"),
   ("gene", "Vrn1"),
@@ -75,20 +75,35 @@ test "each filter narrows a search just when it has a value, however its name is
   })
 }
 
-type Names = List<Text> where it.size <= 10
+fn known_names() -> List<Text> { unmet_filters.map(filter => filter.0) + ["after", "limit"] }
 
-test "any other parameter is refused by its name, whatever is around it" (drawn: Names) {
-  with_project((cy, _) => {
-    known = unmet_filters.map(filter => filter.0) + ["after", "limit"]
-    near = known.flat_map(name => [name.upper_ascii(), "{name} ", "{name}[]", name[1..]])
-    columns: List<Text> = ["id", "reference", "version", "annotator_id", "recheck"]
-    for name in (near + columns + drawn).filter(name => name != "" and not known.has(name)) {
-      sent = name.percent_encode()
-      for query in [sent, "gene=a&{sent}=&other=1", "status=fine&limit=0&{sent}=x"] {
-        reply = cy.get("/models?{query}")
-        expect reply.status() == 400 and reply.text_at("field") == name
-      }
+fn expect_refused(client: TestClient, name: Str) {
+  sent = name.percent_encode()
+  for query in [sent, "gene=a&{sent}=&other=1", "status=fine&limit=0&{sent}=x"] {
+    reply = client.get("/models?{query}")
+    expect reply.status() == 400 and reply.text_at("field") == name
+  }
+}
+
+test "a parameter that's nearly a filter is refused by its name, whatever is around it" {
+  with_server(() => {
+    admin = signed_in("admin")
+    near = known_names().flat_map(name => [name.upper_ascii(), "{name} ", "{name}[]", name[1..]])
+    for name in near + ["id", "reference", "version", "annotator_id", "recheck"] {
+      expect_refused(admin, name)
     }
+
+    expect admin.get("/models?=rejected").status() == 400
+  })
+}
+
+type OtherName = Text where it != "" and not known_names().has(it)
+type OtherNames = List<OtherName> where it.size <= 10
+
+test "any other parameter is refused by its name" (names: OtherNames) {
+  with_server(() => {
+    admin = signed_in("admin")
+    for name in names { expect_refused(admin, name) }
   })
 }
 
