@@ -1,28 +1,7 @@
 # Notes
 
 ## Open questions
-- **What does a recheck change?** A model is accepted against the version that it names, and a
-  version's bases never change, so checking that pair again could only give the same answer. The
-  overnight recheck therefore uses the reference's newest version, and its verdict is kept beside
-  the model's status and doesn't replace it.
-- **Is the phase really not GFF3's?** The spec's phase is the coding length before the exon, modulo
-  three, and that's what is checked. GFF3 writes 2 where the spec has 1, and 1 where it has 2.
-- **Does a model need a start codon and a final stop?** The spec asks for neither, so a partial gene
-  can be accepted.
-- **Are there other genetic codes, or untranslated exons?** Stops are the standard code's, and every
-  base of every exon is coding. A mitochondrial gene or a selenoprotein may be wrongly judged.
-- **How is a wrong upload withdrawn?** It can't be. A cut-off file or the wrong chromosome stays
-  open to submissions.
-- **Should a model keep every fault?** Only its first is recorded, so a search by kind of error
-  misses a model that has that error further on.
-- **Which comes first, a broken frame or leaving the reference?** Leaving it does, so a model with a
-  wrong phase in exon 2 and exon 3 past the end is rejected at exon 3. It could name exon 2.
-- **May a model over a gap be accepted?** An uncertain codon isn't counted as a stop unless it has
-  to be one, so a model whose bases are all N is accepted. It could be rejected as uncheckable.
-- **What about a forgotten password, or someone who leaves?** Nobody can reset a password or close
-  an account. If a project's only curator is gone, nobody can search it or change its members.
-- **Is it a secret how busy other projects are?** Ids are one sequence, so a gap shows how many
-  models were submitted elsewhere. Random ids would hide that.
+None.
 
 ## Rules that must always hold
 1. My model is never accepted if an exon's phase is wrong, if its coding length isn't a multiple of
@@ -43,11 +22,8 @@
 - A rejected model is saved, and its submission gets 201. A revision is a new model, and nothing
   edits or deletes an old one.
 - In one exon, a wrong phase comes before a stop, and a stop before leftover bases.
-- A model that goes past the end of its reference is rejected for that before its frame is checked.
-  The rejection names the first such exon along the strand.
 - A stop that spans a junction is in the exon that completes it. Leftover bases are the last exon's
   fault. They aren't a codon, so a stop that only they follow isn't early.
-- A codon with an uncertain base is a stop only if it would be one whichever base that is.
 - A submission gets 400 and isn't saved if it has no exons, has them on both strands or overlapping,
   or names a version that doesn't exist.
 - A model may have 5,000 exons and 1,000,000 coding bases. A reference may have 256 million bases, in
@@ -60,7 +36,7 @@
   leaves a project loses sight of theirs. The admin sees no project without belonging to it.
 - A search names an unknown parameter before any bad value. One with no name, as in `?=x`, gets 400
   with no `field`. Other routes ignore parameters that they don't know.
-- A curator may add anyone who has accepted their invitation. An invitee's membership from before
-  that rule stays, and can be removed but not changed. It counts as the project's curator if it's one.
+- A curator may add anyone who has accepted their invitation. A membership that an invitee already
+  has can be removed, but its role can't be changed until they accept.
 - An invitation works once, within a week. A sign-in lasts 30 days, someone's 21st ends their least
   recently used, and a new password ends them all.

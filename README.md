@@ -76,6 +76,27 @@ exactly, since `dl` and `Dl` are different genes.
 
 Lists, apart from that of sign-ins, come in pages of up to 100. Pass a page's `next` as `after`.
 
+## Limits to know about
+- **A recheck doesn't replace a status.** A model that an update broke is still "accepted", so search
+  by `recheck_status` to find it.
+- **A phase isn't GFF3's.** It's the coding length before the exon, modulo three. Where GFF3 has 1,
+  send 2, and where it has 2, send 1.
+- **A model needs no start codon or final stop,** so a partial gene can be accepted.
+- **Every base of an exon is coding,** so leave out untranslated regions.
+- **Only the standard genetic code is known.** A mitochondrial gene or a selenoprotein may be wrongly
+  judged.
+- **Only a model's first fault is kept,** so a search by `error` misses one that's further on. Leaving
+  the reference comes first, even if the frame breaks in an earlier exon.
+- **A model over uncertain bases may be accepted,** even if they're all N. A codon is a stop only if
+  it would be one whichever bases those are.
+- **An upload can't be withdrawn.** To correct one, upload a higher version. The wrong one stays open
+  to submissions.
+- **No password is reset, and no account closed.** Give each project two curators, since nobody can
+  change its members or search all of it once its only curator is locked out.
+- **A role that an invitee already has stays,** and goes to whoever uses their code. If a project has
+  such a member, remove them until they've accepted.
+- **Models' ids are one sequence,** so a gap shows how many were submitted to other projects.
+
 ## What's proved, and what isn't
 **Proved,** for any reference and any exons, on either strand:
 - A model is accepted exactly when it lies within the reference, every phase is right, its coding
