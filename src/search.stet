@@ -29,7 +29,7 @@ data Search is http.Query {
 }
 
 // Each filter's parameter has the name of the field that it's compared with.
-fn Search.by_name(self) -> List<(Str, Str?)> {
+fn Search.named_values(self) -> List<(Str, Str?)> {
   [
     ("project", @project),
     ("gene", @gene),
@@ -42,12 +42,12 @@ fn Search.by_name(self) -> List<(Str, Str?)> {
 }
 
 fn Search.filter(self) -> Filter {
-  wanted = @by_name()
+  wanted = @named_values()
   :all_of(wanted.filter_map(((field, value)) => filters.compare(field, :equal, :text(try value))))
 }
 
 fn is_parameter(name: Str) -> Bool {
-  name is "after" | "limit" or Search {}.by_name().any(((field, _)) => field == name)
+  name is "after" | "limit" or Search {}.named_values().any(((field, _)) => field == name)
 }
 
 // The library would skip them, and the search would then find more than was asked for.
@@ -120,11 +120,12 @@ fn search_models(
   // The library finds an account outside a transaction, which is why this route isn't a `query`.
   filter = Search { ..search, annotator: search.annotator.map(name => own_spelling(name)) }.filter()
 
+  me = caller.owner()
   newest_first = [filters.Sort { path: ["id"], descending: true }]
-  query = db_query.build("models", filter, newest_first, _ => searchable_models(caller.owner()))
+  query = db_query.build("models", filter, newest_first, _ => searchable_models(me))
   db.snapshot(tx => {
     page = query.page_in<Summary>(edit tx, paging.page())
-    models.confirm_visible(edit tx, caller.owner(), page.items)
+    models.confirm_visible(edit tx, me, page.items)
     page
   })
 }
