@@ -1,7 +1,9 @@
 // A service that checks the reading frames of gene models. Any number of copies can share the
 // database. NOTES.md lists the rules that must always hold, and README.md says what checks each.
 
+import backoff
 import cores
+import error
 import settings
 import system
 import zone { Zone }
@@ -63,7 +65,11 @@ fn main() {
   var opened = db.open_from_settings(db.all_serializable())
   opened.migrate<database.Migrations>()
   with Db = opened {
-    members.add_admin_from_env("ADMIN_NAME", "ADMIN_PASSWORD", accounts, admin_role)
+    // It's safe to repeat even if it may have been saved, since each name is only used once.
+    backoff.retry(
+      () => members.add_admin_from_env("ADMIN_NAME", "ADMIN_PASSWORD", accounts, admin_role),
+      should_retry: e => error.is_unavailable(e.status, e.cause),
+    )
   }
 
   cores.each(config.core_count(port), _ => {
