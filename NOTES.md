@@ -17,6 +17,11 @@ None.
 7. An upload that gets 201 without `older=true` is that reference's newest version as it's stored,
    even if others are being uploaded at the same time.
 8. Nobody is given a role before they have accepted their invitation.
+9. An import saves all of its new models or none, even if the server stops partway. A dry run or a
+   refusal saves none.
+10. An imported model gets the verdict that the same exons, with our phases, get when submitted
+    alone.
+11. If I send the same file twice, in a row or at once, each model is saved once.
 
 ## Other rules
 - A rejected model is saved, and its submission gets 201. A revision is a new model, and nothing
@@ -34,9 +39,19 @@ None.
   is down at 02:00, the rechecks start when it's back.
 - A role is held in one project. An annotator's search finds only their own models, and whoever
   leaves a project loses sight of theirs. The admin sees no project without belonging to it.
-- A search names an unknown parameter before any bad value. One with no name, as in `?=x`, gets 400
-  with no `field`. Other routes ignore parameters that they don't know.
+- A search or an import names an unknown parameter before any bad value. One with no name, as in
+  `?=x`, gets 400 with no `field`. Other routes ignore parameters that they don't know.
 - A curator may add anyone who has accepted their invitation. A membership that an invitee already
   has can be removed, but its role can't be changed until they accept.
 - An invitation works once, within a week. A sign-in lasts 30 days, someone's 21st ends their least
   recently used, and a new password ends them all.
+- An import's `dry_run` gets 400 if it's empty or repeated. An import ignores an `Idempotency-Key`.
+- A file's 20 MB are 20,000,000 bytes, with any FASTA. An exon counts toward the other limits once
+  for each model that it's in. Their 413 comes after an unreadable line, and before a refused model.
+- In GFF3, a line of only spaces or tabs is blank, and a bare CR ends no line. Coordinates are plain
+  digits, from 1 to 2,000,000,000.
+- Column 1, `ID`, `Parent` and `Name` have to decode to UTF-8, on any line. Nothing else is decoded,
+  so `Note=50%` is fine. A model whose gene, transcript or reference has a NUL is refused.
+- Spaces before an attribute's tag are skipped. A line's first `ID` and `Name` count, and all of its
+  parents, each once. An empty value is still a value, so a model that `Parent=` or `Name=` leaves
+  with an empty transcript or gene is refused.
