@@ -25,8 +25,9 @@ pub fn add_routes(edit router: http.Router<Text>) {
   router.query("GET /models/:id", show)
 }
 
-type Gene = Text where 1 <= it.char_count() <= 200
-type Exons = List<Exon> where it.size <= max_exons
+pub type Gene = Text where 1 <= it.char_count() <= 200
+pub type TranscriptId = Text where 1 <= it.char_count() <= 200
+pub type Exons = List<Exon> where it.size <= max_exons
 
 data Submission is Json { gene: Gene, reference: ReferenceName, version: Version, exons: Exons }
 
