@@ -27,8 +27,8 @@ import ./sessions
 // The library knows a role by its number. Everyone else has 0.
 const admin_role = 1
 
-// No route can add a model without the claims on `submit`.
-claim never uses access.own_models except [models.submit]
+// No route can add a model without the claims on `check` and `save`.
+claim never uses access.own_models except [models.save]
 
 // A new route that shows models has to be listed here. Have it call `models.confirm_visible`, as
 // these do, apart from the last, which shows the caller what they've just submitted.

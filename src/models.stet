@@ -10,7 +10,7 @@ import server/http { Created, SignedIn }
 import server/verbs { Verbs }
 import ./access { Member, Membership }
 import ./references { ReferenceName, Version }
-import ./transcript { Exon, Transcript }
+import ./transcript { Exon, Malformed, Transcript }
 import ./verdict { Rejection, Status, Verdict }
 
 // Titin has 363 exons and about 108,000 coding bases.
@@ -29,22 +29,59 @@ pub type Gene = Text where 1 <= it.char_count() <= 200
 pub type TranscriptId = Text where 1 <= it.char_count() <= 200
 pub type Exons = List<Exon> where it.size <= max_exons
 
-data Submission is Json { gene: Gene, reference: ReferenceName, version: Version, exons: Exons }
+pub data Submission is Json { gene: Gene, reference: ReferenceName, version: Version, exons: Exons }
 
-fn read_transcript(exons: [Exon]) -> Transcript {
-  model = Transcript(exons) catch e {
-    fail error.bad_request(match e {
-      :no_exons => "A model needs an exon."
-      :mixed_strands => "The exons have to be on one strand."
-      :overlap(position) => "Two exons overlap at position {position}."
-    })
+// Why a submission gets no verdict, and isn't saved.
+pub type Refusal = malformed(Malformed) | too_long | no_reference
+
+pub fn Refusal.reason(self) -> error.Sentence {
+  match self {
+    :malformed(:no_exons) => "A model needs an exon."
+    :malformed(:mixed_strands) => "The exons have to be on one strand."
+    :malformed(:overlap(position)) => "Two exons overlap at position {position}."
+    :too_long => "A model may have at most {max_coding_length} coding bases."
+    :no_reference => "There's no such version of that reference."
+  }
+}
+
+// A model and its verdict. Only `check` makes one, and nothing else can be saved.
+pub type Checked {
+  pub readonly gene: Text,
+  pub readonly reference: Text,
+  pub readonly exons: List<Exon>,
+  pub readonly verdict: Verdict,
+}
+
+pub fn check(edit tx: Tx, new: Submission) -> Checked {
+  // **It's the same model, with the verdict on its exons against the version that it names.**
+  claim if succeeds {
+    result.gene == new.gene
+      and result.reference == new.reference
+      and result.verdict.version == new.version
+      and is_permutation(result.exons, new.exons)
   }
 
-  if model.coding_length() > max_coding_length {
-    fail error.bad_request("A model may have at most {max_coding_length} coding bases.")
+  claim if succeeds {
+    any references.fetch_excerpt(_, model, name, version) returned some(excerpt) {
+      model.exons == result.exons
+        and name == new.reference
+        and version == new.version
+        and result.verdict == verdict.judge(model, excerpt)
+    }
   }
 
-  model
+  model = Transcript(new.exons) catch e { fail Refusal.malformed(e) }
+  if model.coding_length() > max_coding_length { fail Refusal.too_long }
+
+  excerpt = references.fetch_excerpt(edit tx, model, new.reference, new.version)
+    else fail Refusal.no_reference
+
+  Checked {
+    gene: new.gene,
+    reference: new.reference,
+    exons: model.exons,
+    verdict: verdict.judge(model, excerpt),
+  }
 }
 
 // It's written by `insert` and not by a statement, so that a claim can name each of its columns.
@@ -59,7 +96,34 @@ data NewModel is Row {
   rejection: AsText<Rejection>?,
 }
 
-// A rejected model is saved too, so that curators can find it.
+// Returns the new model's id. A rejected model is saved too, so that curators can find it.
+pub fn save(member: Member, edit tx: Tx, model: Checked) -> Int {
+  // **The row is what was checked, with its verdict.**
+  claim before db.Tx.insert<access.Models, sql.OneOwner, NewModel>(_, _, row) {
+    row.annotator_id == member.account().id
+      and row.gene == model.gene
+      and row.reference == model.reference
+      and row.version == model.verdict.version
+      and row.exons.value == model.exons
+      and row.status == model.verdict.status
+      and row.rejection?.value == model.verdict.rejection
+  }
+
+  id = db_group.next_id(edit tx, "model (id)")
+  tx.insert(access.own_models(member), NewModel {
+    id,
+    annotator_id: member.account().id,
+    gene: model.gene,
+    reference: model.reference,
+    version: model.verdict.version,
+    exons: AsText(model.exons),
+    status: model.verdict.status,
+    rejection: model.verdict.rejection.map(why => AsText(why)),
+  })
+
+  id
+}
+
 fn submit(member: Member, edit tx: Tx, new: Submission) -> http.Noted<db.NoNote, Int> {
   // **The row is what was submitted.**
   claim before db.Tx.insert<access.Models, sql.OneOwner, NewModel>(_, _, row) {
@@ -88,24 +152,12 @@ fn submit(member: Member, edit tx: Tx, new: Submission) -> http.Noted<db.NoNote,
     }
   }
 
-  model = read_transcript(new.exons)
-  excerpt = references.fetch_excerpt(edit tx, model, new.reference, new.version)
-    else fail error.bad_request("There's no such version of that reference.", code: "no_reference")
+  checked = check(edit tx, new) catch Refusal(refusal) {
+    code: error.Sentence = if refusal is :no_reference { "no_reference" } else { "" }
+    fail error.bad_request(refusal.reason(), code)
+  }
 
-  checked = verdict.judge(model, excerpt)
-  id = db_group.next_id(edit tx, "model (id)")
-  tx.insert(access.own_models(member), NewModel {
-    id,
-    annotator_id: member.account().id,
-    gene: new.gene,
-    reference: new.reference,
-    version: new.version,
-    exons: AsText(model.exons),
-    status: checked.status,
-    rejection: checked.rejection.map(why => AsText(why)),
-  })
-
-  http.Noted { note: (), reply: id }
+  http.Noted { note: (), reply: save(member, edit tx, checked) }
 }
 
 // All of a model but its exons.
