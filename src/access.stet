@@ -106,7 +106,9 @@ pub type Models {}
 Models is OfTenant {
   name = "model"
   tenant_column = "project"
-  fixed = ["annotator_id", "gene", "reference", "version", "exons", "status", "rejection"]
+  fixed = [
+    "annotator_id", "gene", "transcript", "reference", "version", "exons", "status", "rejection",
+  ]
 }
 
 pub fn own_models(member: Member) -> sql.Writable<Models> {

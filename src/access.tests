@@ -1,5 +1,7 @@
 import server/access_test { Customer }
 import server/scenarios
+import ./gff3 { file_of }
+import ./imports { send_file }
 import ./main { with_server }
 import ./models { intact, send_model, two_exons }
 import ./people { joined }
@@ -22,6 +24,7 @@ fn set_up_team(name: Str) -> Customer {
   spare = recruited(curator, project, "{name}-spare", :curator)
   _ = send_model(annotator, project, gene: "{name}-sound")
   _ = send_model(curator, project, two_exons(0), gene: "{name}-shifted")
+  _ = send_file(annotator, project, file_of(["chr1 . CDS 3 5 . + 0 ID={name}-imported"]))
   _ = curator.get("/models?after={curator.get("/models?limit=1").text_at("next")}")
 
   Customer {

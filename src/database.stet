@@ -83,5 +83,7 @@ pub Migrations is db.Schema {
     // These are about writes, since a membership from before them may be an invitee's.
     db_rules.on_insert("new_member_has_accepted", "st_seat", has_accepted),
     db_rules.on_update("changed_member_has_accepted", "st_seat", has_accepted),
+    // Only an imported model has one.
+    db.step("add_model_transcript", "alter table model add column transcript text"),
   ]
 }

@@ -16,6 +16,7 @@ import server/session { Sessions }
 import server/session_sql
 import ./access
 import ./database { accounts }
+import ./imports
 import ./models
 import ./people
 import ./projects
@@ -44,6 +45,7 @@ fn add_routes(edit router: http.Router<Text>, local: Zone) {
   projects.add_routes(edit router)
   references.add_routes(edit router)
   models.add_routes(edit router)
+  imports.add_routes(edit router)
   search.add_routes(edit router)
   router.background(() => rechecks.start_each_night(local))
   router.background(rechecks.run_batches)

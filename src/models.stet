@@ -89,6 +89,7 @@ data NewModel is Row {
   id: Int,
   annotator_id: Text,
   gene: Text,
+  transcript: Text?,
   reference: Text,
   version: Int,
   exons: AsText<List<Exon>>,
@@ -97,11 +98,12 @@ data NewModel is Row {
 }
 
 // Returns the new model's id. A rejected model is saved too, so that curators can find it.
-pub fn save(member: Member, edit tx: Tx, model: Checked) -> Int {
+pub fn save(member: Member, edit tx: Tx, model: Checked, transcript: Text?) -> Int {
   // **The row is what was checked, with its verdict.**
   claim before db.Tx.insert<access.Models, sql.OneOwner, NewModel>(_, _, row) {
     row.annotator_id == member.account().id
       and row.gene == model.gene
+      and row.transcript == transcript
       and row.reference == model.reference
       and row.version == model.verdict.version
       and row.exons.value == model.exons
@@ -114,6 +116,7 @@ pub fn save(member: Member, edit tx: Tx, model: Checked) -> Int {
     id,
     annotator_id: member.account().id,
     gene: model.gene,
+    transcript,
     reference: model.reference,
     version: model.verdict.version,
     exons: AsText(model.exons),
@@ -129,6 +132,7 @@ fn submit(member: Member, edit tx: Tx, new: Submission) -> http.Noted<db.NoNote,
   claim before db.Tx.insert<access.Models, sql.OneOwner, NewModel>(_, _, row) {
     row.annotator_id == member.account().id
       and row.gene == new.gene
+      and row.transcript is none
       and row.reference == new.reference
       and row.version == new.version
       and is_permutation(row.exons.value, new.exons)
@@ -157,7 +161,7 @@ fn submit(member: Member, edit tx: Tx, new: Submission) -> http.Noted<db.NoNote,
     fail error.bad_request(refusal.reason(), code)
   }
 
-  http.Noted { note: (), reply: save(member, edit tx, checked) }
+  http.Noted { note: (), reply: save(member, edit tx, checked, transcript: none) }
 }
 
 // All of a model but its exons.
@@ -165,6 +169,7 @@ pub data Summary is Row {
   id: Int,
   project: Text,
   gene: Text,
+  transcript: Text?,
   annotator_id: Text = "",
   annotator: Text,
   submitted_at: Moment,

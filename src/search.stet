@@ -1,9 +1,7 @@
 // Searching submissions. The rows come from `access.visible_models`, and a search only narrows
 // them.
-import error
 import filters { Filter }
 import sql { Row }
-import url
 import server/auth
 import server/db { Page }
 import server/db_query { column }
@@ -13,6 +11,7 @@ import server/owned
 import server/verbs { Verbs }
 import ./access
 import ./models { Summary }
+import ./parameters
 import ./verdict { ErrorKind, Status }
 
 pub fn add_routes(edit router: http.Router<Text>) { router.read("GET /models", search_models) }
@@ -50,16 +49,6 @@ fn is_parameter(name: Str) -> Bool {
   name is "after" | "limit" or Search {}.named_values().any(((field, _)) => field == name)
 }
 
-// The library would skip them, and the search would then find more than was asked for.
-fn refuse_other_parameters(request: Request) {
-  (_, query) = request.target().cut('?')
-  for param in url.parse_query(query else "") {
-    if not is_parameter(param.name) {
-      fail error.with_field(error.bad_request("a search has no such parameter"), param.name)
-    }
-  }
-}
-
 // Spells a name as its account does, if sign-in would find one by it.
 fn own_spelling(name: Str) -> Text { members_sql.by_name(name)?.name else name }
 
@@ -73,9 +62,10 @@ data Searchable is Row {
 // db_query has no kind for JSON, so that's passed through as text.
 fn searchable_models(me: auth.Owner) -> db_query.Table {
   rows: sql.Rows<Searchable> = """
-    select model.id, project, gene, annotator_id, account.name as annotator, submitted_at,
-      reference, version, status, rejection::text, rejection ->> 'kind' as error, recheck::text,
-      recheck ->> 'status' as recheck_status, recheck -> 'rejection' ->> 'kind' as recheck_error
+    select model.id, project, gene, transcript, annotator_id, account.name as annotator,
+      submitted_at, reference, version, status, rejection::text, rejection ->> 'kind' as error,
+      recheck::text, recheck ->> 'status' as recheck_status,
+      recheck -> 'rejection' ->> 'kind' as recheck_error
     from {access.visible_models(me)} join {access.names()} account on account.id = model.annotator_id
     """
 
@@ -85,6 +75,7 @@ fn searchable_models(me: auth.Owner) -> db_query.Table {
       column("id", :int),
       column("project", :text),
       column("gene", :text),
+      column("transcript", :text),
       column("annotator_id", :text),
       column("annotator", :text),
       column("submitted_at", :time),
@@ -114,7 +105,7 @@ fn search_models(
     }
   }
 
-  refuse_other_parameters(request)
+  parameters.refuse_unknown(request, "a search has no such parameter", is_parameter)
   (search, paging) = (given.read(), given_paging.read())
 
   // The library finds an account outside a transaction, which is why this route isn't a `query`.

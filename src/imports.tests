@@ -1,0 +1,167 @@
+import server/scenarios { Reply, TestClient }
+import server/test_db
+import ./gff3 { file_of }
+import ./main { with_server }
+import ./models { broken, intact }
+import ./people { joined }
+import ./projects { new_project }
+import ./references { publish }
+
+with scenarios
+
+// t1 is on chr1's forward strand, and t2 on chr2's reverse. Both are sound.
+const lines_of_a: List<Text> = [
+  "##gff-version 3",
+  "chr1 . gene 3 15 . + . ID=g1;Name=Ppd1",
+  "chr1 . mRNA 3 15 . + . ID=t1;Parent=g1",
+  "chr1 . exon 1 6 . + . Parent=t1",
+  "chr1 . CDS 3 6 . + 0 Parent=t1",
+  "chr2 . CDS 1 7 . - 1 Parent=t2",
+  "chr1 . CDS 11 15 . + 2 Parent=t1",
+  "chr2 . CDS 12 16 . - 0 Parent=t2",
+  "chr2 . mRNA 1 16 . - . ID=t2;Parent=g%2C2",
+]
+
+// Each change is a line's number, some of its text, and what replaces that.
+pub fn file_a(changes: [(Int, Str, Str)] = []) -> Text {
+  var lines = copy lines_of_a
+  for (number, from, to) in changes { lines[number - 1] = lines[number - 1].replace(from, to) }
+  file_of(lines)
+}
+
+pub fn send_file(
+  member: TestClient,
+  project: Str,
+  file: Str = file_a(),
+  query: Str = "version=1",
+) -> Reply {
+  member.post("{project}/imports?{query}", file, :text)
+}
+
+// Runs a scene in which both of file A's references are there, and ann curates a project.
+pub fn with_references(scene: fn(TestClient, Str)) {
+  with_server(() => {
+    publish("chr1", 1, intact)
+    publish("chr2", 1, "TTAGGGTctacTTCAT")
+    ann = joined("ann")
+    scene(ann, new_project(ann))
+  })
+}
+
+fn each_model(reply: Reply, field: Str) -> List<Text> {
+  List.filled_by(reply.int_at("models.size"), i => reply.text_at("models.{i}.{field}"))
+}
+
+fn count_saved() -> Int { test_db.rows("select id from model").size }
+
+test "a file's models are saved in order, and are shown like any other" {
+  with_references((ann, project) => {
+    reply = send_file(ann, project)
+    expect reply.status() == 200 and reply.int_at("accepted") == 2 and reply.int_at("rejected") == 0
+    expect each_model(reply, "transcript") == ["t1", "t2"]
+    expect each_model(reply, "gene") == ["Ppd1", "g,2"]
+    expect reply.int_at("models.0.id") < reply.int_at("models.1.id")
+
+    t2 = ann.get("/models/{reply.int_at("models.1.id")}")
+    expect t2.text_at("annotator") == "ann" and t2.text_at("transcript") == "t2"
+    expect t2.text_at("reference") == "chr2" and t2.int_at("version") == 1
+    expect t2.json_at("exons")
+      == `[{"start":12,"end":16,"strand":"-","phase":0},{"start":1,"end":7,"strand":"-","phase":2}]`
+    expect ann.get("/models").text_at("items.0.transcript") == "t2"
+    expect not models.send_model(ann, project).contains("transcript")
+  })
+}
+
+test "a rejected model is saved, and has the line of the exon that its rejection names" {
+  with_references((ann, project) => {
+    reply = send_file(ann, project, file_of([
+      "chr1 . CDS 3 6 . + 0 Parent=b,a",
+      "chr1 . CDS 11 15 . + 2 Parent=a",
+      "chr1 . CDS 3 5 . + 0 ID=c;Name=dnaA",
+      "##FASTA",
+      ">chr1",
+    ]))
+
+    expect each_model(reply, "transcript") == ["b", "a", "c"]
+    expect each_model(reply, "gene") == ["b", "a", "dnaA"]
+    expect each_model(reply, "status") == ["rejected", "accepted", "accepted"]
+    expect reply.text_at("models.0.rejection.kind") == "partial_codon"
+    expect reply.int_at("models.0.rejection.exon") == 1 and reply.int_at("models.0.line") == 1
+    expect not reply.json_at("models.1").contains("line") and count_saved() == 3
+
+    mid_codon = send_file(ann, project, file_a([(5, "+ 0", "+ 1"), (8, "- 0", "- 2")]))
+    expect each_model(mid_codon, "rejection.kind") == ["wrong_phase", "wrong_phase"]
+    expect [0, 1].map(i => mid_codon.int_at("models.{i}.line")) == [5, 8]
+  })
+}
+
+fn expect_refused(reply: Reply, start: Str, code: Str = "bad_gff3") {
+  expect reply.status() == 400 and reply.text_at("code") == code
+  expect reply.text_at("error").starts_with(start)
+  expect count_saved() == 0
+}
+
+test "an unreadable line is refused first, and then a model, and nothing is saved" {
+  with_references((ann, project) => {
+    two_strands = (8, "- 0", "+ 0")
+    expect_refused(send_file(ann, project, file_a([two_strands])), "Line 6:")
+    expect_refused(send_file(ann, project, file_a([two_strands, (7, "+ 2", "+ .")])), "Line 7:")
+    expect_refused(send_file(ann, project, file_a([(2, "Ppd1", "Ppd1;Parent=t1")])), "Line 5:")
+    expect_refused(send_file(ann, project, file_of(lines_of_a[..4])), "The file has no CDS.")
+    expect_refused(send_file(ann, project, ""), "The file has no CDS.")
+
+    publish("chr1", 2, broken)
+    expect_refused(send_file(ann, project, query: "version=2"), "Line 6:", "no_reference")
+  })
+}
+
+// Each is what to replace in one of a model's lines, and the code that it's then refused with.
+const refusable: List<(Text, Text, Text)> = [
+  ("chr1 . CDS 11", "chr2 . CDS 11", "bad_gff3"),
+  ("11 15", "6 15", "bad_gff3"),
+  ("11 15", "11 1000007", "bad_gff3"),
+  ("ID=", "Name=%00;ID=", "bad_gff3"),
+  ("chr1", "chr9", "no_reference"),
+]
+
+test "the first model that's refused is named, whatever is wrong with the next" {
+  with_references((ann, project) => {
+    sound = "chr1 . CDS 11 15 . + 2 ID=t\nchr1 . CDS 3 6 . + 0 ID=t"
+    for (from, to, code) in refusable {
+      for (next_from, next_to, _) in refusable {
+        next = sound.replace("=t", "=u").replace(next_from, next_to)
+        file = file_of(["chr1 . CDS 3 5 . + 0 ID=fine", sound.replace(from, to), next])
+        expect_refused(send_file(ann, project, file), "Line 2:", code)
+      }
+    }
+  })
+}
+
+test "a file with too many coding bases gets 413" {
+  with_references((ann, project) => {
+    lines = List.filled_by(21, i => "chr1 . CDS 1 1000000 . + 0 ID=t{i}")
+    expect send_file(ann, project, file_of(lines)).status() == 413 and count_saved() == 0
+    expect send_file(ann, project, file_of(lines[1..])).int_at("rejected") == 20
+  })
+}
+
+const bad_queries: List<(Text, Text)> = [
+  ("", "version"),
+  ("version=", "version"),
+  ("version=0", "version"),
+  ("version=1.0", "version"),
+  ("version=1&version=1", "version"),
+  ("version=1&dryrun=true", "dryrun"),
+  ("version=x&Version=", "Version"),
+]
+
+test "a bad or unknown parameter is refused by its name" {
+  with_references((ann, project) => {
+    for (query, field) in bad_queries {
+      reply = send_file(ann, project, query: query)
+      expect reply.status() == 400 and reply.text_at("field") == field
+    }
+
+    expect count_saved() == 0
+  })
+}
