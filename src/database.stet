@@ -85,5 +85,12 @@ pub Migrations is db.Schema {
     db_rules.on_update("changed_member_has_accepted", "st_seat", has_accepted),
     // Only an imported model has one.
     db.step("add_model_transcript", "alter table model add column transcript text"),
+    db.step(
+      "index_model_by_transcript",
+      """
+        create index concurrently if not exists model_by_transcript
+        on model (transcript, project, annotator_id, reference, id) where transcript is not null
+        """,
+    ),
   ]
 }

@@ -20,6 +20,7 @@ pub fn add_routes(edit router: http.Router<Text>) { router.read("GET /models", s
 data Search is http.Query {
   project: Text? = none,
   gene: Text? = none,
+  transcript: Text? = none,
   annotator: Text? = none,
   status: Status? = none,
   error: ErrorKind? = none,
@@ -32,6 +33,7 @@ fn Search.named_values(self) -> List<(Str, Str?)> {
   [
     ("project", @project),
     ("gene", @gene),
+    ("transcript", @transcript),
     ("annotator", @annotator),
     ("status", @status?.name),
     ("error", @error?.name),

@@ -1,6 +1,7 @@
 import tasks
 import server/scenarios { TestClient }
 import server/two_worlds
+import ./imports { send_file, with_references }
 import ./main { with_server }
 import ./models { exons_on, intact, send_model, two_exons, with_project }
 import ./people { joined }
@@ -38,6 +39,21 @@ test "a curator searches by gene, annotator, status and kind of error, newest fi
   })
 }
 
+test "a transcript is matched exactly, among the models that the caller may see" {
+  with_references((ann, project) => {
+    cy = recruited(ann, project, "cy", :annotator)
+    for member in [ann, cy] { expect send_file(member, project).status() == 200 }
+    _ = send_model(ann, project, gene: "t1")
+
+    expect genes_found(ann, "transcript=t1") == ["Ppd1", "Ppd1"]
+    expect genes_found(cy, "transcript=t1") == ["Ppd1"]
+    expect genes_found(ann, "transcript=t2&annotator=cy") == ["g,2"]
+    for near in ["T2", "t", "t_", "t2%20"] {
+      expect genes_found(ann, "transcript={near}").is_empty()
+    }
+  })
+}
+
 test "a misspelled filter is refused, and an empty one isn't given" {
   with_project((cy, project) => {
     _ = send_model(cy, project)
@@ -55,6 +71,7 @@ test "a misspelled filter is refused, and an empty one isn't given" {
 const unmet_filters: List<(Text, Text)> = [
   ("project", "other"),
   ("gene", "Vrn1"),
+  ("transcript", "Ppd1"),
   ("annotator", "admin"),
   ("status", "rejected"),
   ("error", "early_stop"),
