@@ -35,6 +35,12 @@ pub Member is verbs.Caller<Text> {
   }
 }
 
+// Waits for the project's lock, which is held until the commit, and fails if they've left
+// meanwhile.
+pub fn lock_project(edit tx: Tx, member: Member) {
+  _ = Seats.admit_in(edit tx, member.me, member.project.id, lock: true)
+}
+
 pub check Curator { project: owned.Tenant }
 
 pub Curator is verbs.Caller<Text> {
@@ -115,10 +121,14 @@ pub fn own_models(member: Member) -> sql.Writable<Models> {
   Models.writable(member.project).restrict_to("annotator_id = {member.me.id}")
 }
 
+pub fn own_earlier_models(member: Member) -> sql.Rows<Models> {
+  Models.readable(member.project).where("annotator_id = {member.me.id}")
+}
+
 pub fn Member.account(self) -> auth.Owner { @me }
 
 // In the projects that someone belongs to now, they see their own models, and everyone's where
-// they're a curator. Every route that shows a model reads it through this.
+// they're a curator. Every route that shows a saved model reads it through this.
 pub fn visible_models(me: auth.Owner) -> sql.Rows<Models> {
   curated = Seats.rows_naming(me).where("role = {Role.curator}")
   Models.readable_in(Seats.tenants_of(me))

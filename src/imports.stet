@@ -1,6 +1,7 @@
 // Importing a GFF3 file. Each model is checked and saved by the same functions as a submission.
 import error
-import json { Json }
+import json { AsText, Json }
+import sql { Row }
 import server/db { Tx }
 import server/http { Later, Request }
 import server/verbs { Verbs }
@@ -10,6 +11,7 @@ import ./gff3
 import ./models { Checked, Refusal, Submission }
 import ./parameters
 import ./references { Version }
+import ./transcript { Exon }
 import ./verdict { Rejection, Status }
 
 const limits = http.Options { max_body: 20_000_000, memory: 1 << 30, cpu: 5s, time_limit: 10m }
@@ -55,6 +57,27 @@ fn check_all(edit tx: Tx, reading: Reading, version: Version) -> List<Candidate>
   candidates
 }
 
+// ## Comparing with what's saved
+
+data Earlier is Row { id: Int, gene: Text, version: Int, exons: AsText<List<Exon>> }
+
+fn find_latest(member: Member, edit tx: Tx, new: Candidate) -> Earlier? {
+  tx.one<Earlier>("""
+    select id, gene, version, exons from {access.own_earlier_models(member)}
+    where transcript = {new.draft.transcript} and reference = {new.checked.reference}
+    order by id desc limit 1
+    """)
+}
+
+// Returns the id of the saved model that stands for this one, if any does.
+pub fn find_unchanged(member: Member, edit tx: Tx, new: Candidate) -> Int? {
+  latest = try find_latest(member, edit tx, new)
+  is_same = latest.gene == new.checked.gene
+    and latest.version == new.checked.verdict.version
+    and latest.exons.value == new.checked.exons
+  if is_same { latest.id } else { none }
+}
+
 // ## Saving and replying
 
 data Outcome is Json {
@@ -64,16 +87,18 @@ data Outcome is Json {
   status: Status,
   rejection: Rejection?,
   line: Int?,
+  unchanged: Bool,
 }
 
-data Report is Json { accepted: Int, rejected: Int, models: List<Outcome> }
+data Report is Json { accepted: Int, rejected: Int, unchanged: Int, models: List<Outcome> }
 
 fn line_of(draft: Draft, rejection: Rejection) -> Int {
   at = draft.exons.find_where(exon => exon.start == rejection.start)
   draft.lines[at else panic("a rejection names one of its model's exons")]
 }
 
-fn outcome_of(candidate: Candidate, id: Int) -> Outcome {
+// An unchanged model has the same exons on the same version, and so the same verdict.
+fn outcome_of(candidate: Candidate, id: Int, unchanged: Bool) -> Outcome {
   (draft, judged) = (candidate.draft, candidate.checked.verdict)
   Outcome {
     id,
@@ -82,13 +107,22 @@ fn outcome_of(candidate: Candidate, id: Int) -> Outcome {
     status: judged.status,
     rejection: judged.rejection,
     line: judged.rejection.map(rejection => line_of(draft, rejection)),
+    unchanged,
   }
 }
 
 fn save_all(member: Member, edit tx: Tx, candidates: [Candidate]) -> List<Outcome> {
-  candidates.map(new => {
-    outcome_of(new, models.save(member, edit tx, new.checked, new.draft.transcript))
-  })
+  // A project's imports take turns, so each one sees all that those before it saved.
+  access.lock_project(edit tx, member)
+  earlier = candidates.map(new => find_unchanged(member, edit tx, new))
+
+  var outcomes = List<Outcome>()
+  for i, new in candidates {
+    id = earlier[i] else models.save(member, edit tx, new.checked, new.draft.transcript)
+    outcomes.push(outcome_of(new, id, unchanged: earlier[i] is not none))
+  }
+
+  outcomes
 }
 
 data Options is http.Query { version: Version }
@@ -100,11 +134,14 @@ fn import_file(member: Member, request: Request, given: Later<Options>, file: ht
 
   // A version never changes, so the verdicts still hold when they're saved.
   candidates = db.snapshot(tx => check_all(edit tx, reading, options.version))
-  outcomes = db.transaction(tx => save_all(member, edit tx, candidates))
+
+  // If these were serializable, large imports would conflict even in different projects.
+  outcomes = db.read_committed(tx => save_all(member, edit tx, candidates))
 
   Report {
     accepted: outcomes.count(model => model.status is :accepted),
     rejected: outcomes.count(model => model.status is :rejected),
+    unchanged: outcomes.count(model => model.unchanged),
     models: outcomes,
   }
 }

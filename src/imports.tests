@@ -1,11 +1,15 @@
-import server/scenarios { Reply, TestClient }
+import tasks
+import server/scenarios { Reply, TestClient, becomes_true }
 import server/test_db
+import ./copies { on_second, start_second_copy }
 import ./gff3 { file_of }
 import ./main { with_server }
 import ./models { broken, intact }
 import ./people { joined }
-import ./projects { new_project }
+import ./projects { new_project, recruited }
+import ./rechecks { skip }
 import ./references { publish }
+import ./search { genes_found }
 
 with scenarios
 
@@ -52,12 +56,20 @@ fn each_model(reply: Reply, field: Str) -> List<Text> {
   List.filled_by(reply.int_at("models.size"), i => reply.text_at("models.{i}.{field}"))
 }
 
+fn ids(reply: Reply) -> List<Int> {
+  List.filled_by(reply.int_at("models.size"), i => reply.int_at("models.{i}.id"))
+}
+
+fn counts(reply: Reply) -> (Int, Int, Int) {
+  (reply.int_at("accepted"), reply.int_at("rejected"), reply.int_at("unchanged"))
+}
+
 fn count_saved() -> Int { test_db.rows("select id from model").size }
 
 test "a file's models are saved in order, and are shown like any other" {
   with_references((ann, project) => {
     reply = send_file(ann, project)
-    expect reply.status() == 200 and reply.int_at("accepted") == 2 and reply.int_at("rejected") == 0
+    expect reply.status() == 200 and counts(reply) == (2, 0, 0)
     expect each_model(reply, "transcript") == ["t1", "t2"]
     expect each_model(reply, "gene") == ["Ppd1", "g,2"]
     expect reply.int_at("models.0.id") < reply.int_at("models.1.id")
@@ -163,5 +175,104 @@ test "a bad or unknown parameter is refused by its name" {
     }
 
     expect count_saved() == 0
+  })
+}
+
+// ## Sending a model again
+
+test "a model is unchanged if it's the same as the latest, however the file is laid out" {
+  with_references((ann, project) => {
+    first = ids(send_file(ann, project))
+    var swapped = copy lines_of_a
+    swapped.swap(4, 6)
+    again = send_file(ann, project, file_of(swapped).replace("\n", "\r\n"))
+    expect ids(again) == first and counts(again) == (2, 0, 2)
+    expect genes_found(ann).size == 2
+
+    shifted = file_a([(6, "- 1", "- 2")])
+    revised = send_file(ann, project, shifted)
+    expect counts(revised) == (1, 1, 1)
+      and ids(revised)[0] == first[0]
+      and ids(revised)[1] > first[1]
+    expect [0, 1].map(i => revised.json_at("models.{i}.unchanged")) == ["true", "false"]
+    expect revised.text_at("models.1.rejection.kind") == "wrong_phase"
+    expect revised.int_at("models.1.rejection.exon") == 2 and revised.int_at("models.1.line") == 6
+
+    moved_down = send_file(ann, project, "\n{shifted}")
+    expect counts(moved_down) == (1, 1, 2) and moved_down.int_at("models.1.line") == 7
+
+    restored = send_file(ann, project)
+    expect counts(restored) == (2, 0, 1) and ids(restored)[1] > ids(revised)[1]
+    expect genes_found(ann, "transcript=t2").size == 3
+    expect genes_found(ann, "transcript=T2").is_empty()
+  })
+}
+
+test "only the caller's own models in the same project count, and only a member imports" {
+  with_references((ann, project) => {
+    (cy, di) = (recruited(ann, project, "cy", :annotator), joined("di"))
+    for (member, path) in [(ann, project), (cy, project), (ann, new_project(ann, "Oats"))] {
+      expect counts(send_file(member, path)) == (2, 0, 0)
+    }
+
+    expect counts(send_file(cy, project, file_a([(2, "Ppd1", "Vrn1")]))) == (2, 0, 1)
+    expect counts(send_file(ann, project)) == (2, 0, 2)
+    expect send_file(di, project).status() == 404 and count_saved() == 7
+  })
+}
+
+test "an imported model is rechecked, and is still unchanged afterward" {
+  with_references((ann, project) => {
+    t1 = ids(send_file(ann, project))[0]
+    publish("chr1", 2, broken)
+    skip(1h)
+    expect becomes_true(5m, () => ann.get("/models/{t1}").contains("recheck"))
+
+    model = ann.get("/models/{t1}")
+    expect model.text_at("status") == "accepted" and model.int_at("recheck.version") == 2
+    expect model.text_at("recheck.status") == "rejected"
+    expect model.text_at("recheck.rejection.kind") == "early_stop"
+    expect model.int_at("recheck.rejection.exon") == 2
+    expect counts(send_file(ann, project)) == (2, 0, 2)
+  })
+}
+
+type Either = Int where 1 <= it <= 2
+data Sent { reference: Either, transcript: Either, gene: Either, version: Either, start: Either }
+type History = List<Sent> where 10 <= it.size <= 25
+
+test "a model is saved just when it differs from the latest of its reference and transcript" (
+  history: History,
+) {
+  with_references((ann, project) => {
+    for reference in ["chr1", "chr2"] { publish(reference, 2, broken) }
+    var saved = List<(Sent, Int)>()
+    for sent in history {
+      line =
+        "chr{sent.reference} . CDS {sent.start} 9 . + 0 ID=t{sent.transcript};Name=g{sent.gene}"
+      reply = send_file(ann, project, file_of([line]), "version={sent.version}")
+      latest = saved.last_where(
+        ((model, _)) => model.reference == sent.reference and model.transcript == sent.transcript
+      )
+      if latest is some((model, id)) and model == sent {
+        expect ids(reply) == [id] and reply.int_at("unchanged") == 1
+      } else {
+        expect reply.int_at("unchanged") == 0
+        saved.push((sent, ids(reply)[0]))
+      }
+
+      expect count_saved() == saved.size
+    }
+  })
+}
+
+test "a file that's sent several times at once, on two copies, is saved once" {
+  with_references((ann, project) => {
+    _ = start_second_copy()
+    senders = [ann, on_second(ann), ann]
+    replies = simulate(only: [], () => tasks.map_index(3, i => send_file(senders[i], project)))
+    expect replies.all(reply => ids(reply) == ids(replies[0]))
+    expect replies.map(reply => reply.int_at("unchanged")).sorted() == [0, 2, 2]
+    expect count_saved() == 2
   })
 }

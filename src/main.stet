@@ -31,6 +31,9 @@ const admin_role = 1
 // No route can add a model without the claims on `check` and `save`.
 claim never uses access.own_models except [models.save]
 
+// An import learns only which of the caller's own models its file repeats.
+claim never uses access.own_earlier_models except [imports.find_unchanged]
+
 // A new route that shows models has to be listed here. Have it call `models.confirm_visible`, as
 // these do, apart from the last, which shows the caller what they've just submitted.
 claim never uses access.visible_models except [

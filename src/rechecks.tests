@@ -11,7 +11,7 @@ import ./sessions { signed_in }
 with scenarios
 
 // Time passes quickest while the server is off.
-fn skip(time: Duration) {
+pub fn skip(time: Duration) {
   kill()
   wait(time)
   start([])

@@ -1,6 +1,7 @@
 import tasks
 import server/scenarios { TestClient }
 import server/two_worlds
+import ./gff3 { file_of }
 import ./imports { send_file, with_references }
 import ./main { with_server }
 import ./models { exons_on, intact, send_model, two_exons, with_project }
@@ -217,6 +218,7 @@ test "no reply depends on a model that the caller may not see" {
       () => send_model(di, rice, two_exons(0)),
       () => send_model(di, oats, gene: "Vrn1"),
     )
+    _ = send_file(colleague, rice, file_of(["chr1 . CDS 3 5 . + 0 ID=t1"]))
     worlds.also_get(["/models?error=wrong_phase&limit=1", "/models?status=accepted"])
   })
 }
