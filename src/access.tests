@@ -24,7 +24,11 @@ fn set_up_team(name: Str) -> Customer {
   spare = recruited(curator, project, "{name}-spare", :curator)
   _ = send_model(annotator, project, gene: "{name}-sound")
   _ = send_model(curator, project, two_exons(0), gene: "{name}-shifted")
-  _ = send_file(annotator, project, file_of(["chr1 . CDS 3 5 . + 0 ID={name}-imported"]))
+  file = file_of(["chr1 . CDS 3 5 . + 0 ID={name}-imported"])
+  for option in ["true", "false"] {
+    _ = send_file(annotator, project, file, "version=1&dry_run={option}")
+  }
+
   _ = curator.get("/models?after={curator.get("/models?limit=1").text_at("next")}")
 
   Customer {

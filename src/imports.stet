@@ -81,7 +81,7 @@ pub fn find_unchanged(member: Member, edit tx: Tx, new: Candidate) -> Int? {
 // ## Saving and replying
 
 data Outcome is Json {
-  id: Int,
+  id: Int?,
   gene: Text,
   transcript: Text,
   status: Status,
@@ -97,46 +97,56 @@ fn line_of(draft: Draft, rejection: Rejection) -> Int {
   draft.lines[at else panic("a rejection names one of its model's exons")]
 }
 
-// An unchanged model has the same exons on the same version, and so the same verdict.
-fn outcome_of(candidate: Candidate, id: Int, unchanged: Bool) -> Outcome {
-  (draft, judged) = (candidate.draft, candidate.checked.verdict)
-  Outcome {
-    id,
-    gene: draft.gene,
-    transcript: draft.transcript,
-    status: judged.status,
-    rejection: judged.rejection,
-    line: judged.rejection.map(rejection => line_of(draft, rejection)),
-    unchanged,
-  }
+// Says what would become of each, so only those that are unchanged have an id. They have the same
+// exons on the same version as when they were saved, and so the same verdict.
+fn preview(member: Member, edit tx: Tx, candidates: [Candidate]) -> List<Outcome> {
+  candidates.map(new => {
+    (id, judged) = (find_unchanged(member, edit tx, new), new.checked.verdict)
+    Outcome {
+      id,
+      gene: new.draft.gene,
+      transcript: new.draft.transcript,
+      status: judged.status,
+      rejection: judged.rejection,
+      line: judged.rejection.map(rejection => line_of(new.draft, rejection)),
+      unchanged: id is not none,
+    }
+  })
 }
 
 fn save_all(member: Member, edit tx: Tx, candidates: [Candidate]) -> List<Outcome> {
   // A project's imports take turns, so each one sees all that those before it saved.
   access.lock_project(edit tx, member)
-  earlier = candidates.map(new => find_unchanged(member, edit tx, new))
 
-  var outcomes = List<Outcome>()
+  var outcomes = preview(member, edit tx, candidates)
   for i, new in candidates {
-    id = earlier[i] else models.save(member, edit tx, new.checked, new.draft.transcript)
-    outcomes.push(outcome_of(new, id, unchanged: earlier[i] is not none))
+    if outcomes[i].unchanged { continue }
+    outcomes[i].id = models.save(member, edit tx, new.checked, new.draft.transcript)
   }
 
   outcomes
 }
 
-data Options is http.Query { version: Version }
+// A Bool would also take "1", "on" and "yes", and take an empty value for false.
+type TrueOrFalse = Text where it is "true" | "false", "must be true or false"
+data Options is http.Query { version: Version, dry_run: TrueOrFalse = "false" }
+
+fn is_parameter(name: Str) -> Bool { name is "version" | "dry_run" }
 
 fn import_file(member: Member, request: Request, given: Later<Options>, file: http.Body) -> Report {
-  parameters.refuse_unknown(request, "an import has no such parameter", name => name == "version")
+  parameters.refuse_unknown(request, "an import has no such parameter", is_parameter)
   options = given.read()
   reading = request.compute(() => Frozen.of(read_file(file.bytes)))
 
   // A version never changes, so the verdicts still hold when they're saved.
   candidates = db.snapshot(tx => check_all(edit tx, reading, options.version))
 
-  // If these were serializable, large imports would conflict even in different projects.
-  outcomes = db.read_committed(tx => save_all(member, edit tx, candidates))
+  outcomes = if options.dry_run == "true" {
+    db.snapshot(tx => preview(member, edit tx, candidates))
+  } else {
+    // If these were serializable, large imports would conflict even in different projects.
+    db.read_committed(tx => save_all(member, edit tx, candidates))
+  }
 
   Report {
     accepted: outcomes.count(model => model.status is :accepted),

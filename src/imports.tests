@@ -52,6 +52,8 @@ pub fn with_references(scene: fn(TestClient, Str)) {
   })
 }
 
+const dry_run: Str = "version=1&dry_run=true"
+
 fn each_model(reply: Reply, field: Str) -> List<Text> {
   List.filled_by(reply.int_at("models.size"), i => reply.text_at("models.{i}.{field}"))
 }
@@ -115,15 +117,22 @@ fn expect_refused(reply: Reply, start: Str, code: Str = "bad_gff3") {
 
 test "an unreadable line is refused first, and then a model, and nothing is saved" {
   with_references((ann, project) => {
-    two_strands = (8, "- 0", "+ 0")
-    expect_refused(send_file(ann, project, file_a([two_strands])), "Line 6:")
-    expect_refused(send_file(ann, project, file_a([two_strands, (7, "+ 2", "+ .")])), "Line 7:")
-    expect_refused(send_file(ann, project, file_a([(2, "Ppd1", "Ppd1;Parent=t1")])), "Line 5:")
-    expect_refused(send_file(ann, project, file_of(lines_of_a[..4])), "The file has no CDS.")
-    expect_refused(send_file(ann, project, ""), "The file has no CDS.")
-
     publish("chr1", 2, broken)
-    expect_refused(send_file(ann, project, query: "version=2"), "Line 6:", "no_reference")
+    option = each("", "&dry_run=true")
+    two_strands = (8, "- 0", "+ 0")
+    refused: List<(Text, Text)> = [
+      (file_a([two_strands]), "Line 6:"),
+      (file_a([two_strands, (7, "+ 2", "+ .")]), "Line 7:"),
+      (file_a([(2, "Ppd1", "Ppd1;Parent=t1")]), "Line 5:"),
+      (file_of(lines_of_a[..4]), "The file has no CDS."),
+      ("", "The file has no CDS."),
+    ]
+
+    for (file, start) in refused {
+      expect_refused(send_file(ann, project, file, "version=1{option}"), start)
+    }
+
+    expect_refused(send_file(ann, project, query: "version=2{option}"), "Line 6:", "no_reference")
   })
 }
 
@@ -165,6 +174,12 @@ const bad_queries: List<(Text, Text)> = [
   ("version=1&version=1", "version"),
   ("version=1&dryrun=true", "dryrun"),
   ("version=x&Version=", "Version"),
+  ("dry_run=true", "version"),
+  ("version=1&dry_run", "dry_run"),
+  ("version=1&dry_run=", "dry_run"),
+  ("version=1&dry_run=1", "dry_run"),
+  ("version=1&dry_run=True", "dry_run"),
+  ("version=1&dry_run=true&dry_run=false", "dry_run"),
 ]
 
 test "a bad or unknown parameter is refused by its name" {
@@ -217,7 +232,8 @@ test "only the caller's own models in the same project count, and only a member 
 
     expect counts(send_file(cy, project, file_a([(2, "Ppd1", "Vrn1")]))) == (2, 0, 1)
     expect counts(send_file(ann, project)) == (2, 0, 2)
-    expect send_file(di, project).status() == 404 and count_saved() == 7
+    expect send_file(di, project).status() == 404
+    expect send_file(di, project, query: dry_run).status() == 404 and count_saved() == 7
   })
 }
 
@@ -274,5 +290,26 @@ test "a file that's sent several times at once, on two copies, is saved once" {
     expect replies.all(reply => ids(reply) == ids(replies[0]))
     expect replies.map(reply => reply.int_at("unchanged")).sorted() == [0, 2, 2]
     expect count_saved() == 2
+  })
+}
+
+// ## Looking first
+
+test "a dry run saves nothing, and gives the same reply but for the new models' ids" {
+  with_references((ann, project) => {
+    for (file, saved_before) in [(file_a(), 0), (file_a([(6, "- 1", "- 2")]), 2)] {
+      looked = send_file(ann, project, file, dry_run)
+      expect looked.status() == 200 and genes_found(ann).size == saved_before
+
+      real = send_file(ann, project, file, "version=1&dry_run=false")
+      var without_new_ids = copy real.body
+      for i, id in ids(real) {
+        if real.json_at("models.{i}.unchanged") == "true" { continue }
+        without_new_ids = without_new_ids.replace("\"id\":{id},", "")
+      }
+
+      expect looked.body == without_new_ids and looked.body != real.body
+      expect send_file(ann, project, file, dry_run).body == send_file(ann, project, file).body
+    }
   })
 }
