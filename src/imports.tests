@@ -1,5 +1,5 @@
 import tasks
-import server/scenarios { Reply, TestClient, becomes_true }
+import server/scenarios { Reply, TestClient, becomes_true, kill, start, wait }
 import server/test_db
 import ./copies { on_second, start_second_copy }
 import ./gff3 { file_of }
@@ -311,5 +311,104 @@ test "a dry run saves nothing, and gives the same reply but for the new models' 
       expect looked.body == without_new_ids and looked.body != real.body
       expect send_file(ann, project, file, dry_run).body == send_file(ann, project, file).body
     }
+  })
+}
+
+// ## Failures and delays
+
+test "whatever fails, an import saves all of its models or none, and a retry saves the rest" {
+  set_time_limit(5m)
+  with_references((ann, project) => {
+    reply = simulate(() => send_file(ann, project))
+    expect count_saved() is 0 | 2
+    if reply.end is :status(200) { expect count_saved() == 2 }
+    expect send_file(ann, project).status() == 200 and count_saved() == 2
+  })
+}
+
+// For this long, an import waits when it has inserted t1 and comes to t2.
+fn stall_second_model(time: Duration) {
+  with db.Pool = db.new_pool(), db.Db = test_db.of_scene() {
+    _ = db.execute("""
+      create function stall() returns trigger language plpgsql
+      as 'begin perform pg_advisory_xact_lock(0); return new; end'
+      """)
+    _ = db.execute("""
+      create trigger stall before insert on model
+      for each row when (new.transcript = 't2') execute function stall()
+      """)
+    db.transaction_no_retry(tx => {
+      _ = tx.execute_one<Text>("select pg_advisory_xact_lock(0)::text")
+      rechecks.stay_open(edit tx, time)
+    })
+  }
+}
+
+// The last insert is sent with the commit, so a third model keeps that from being sent early.
+fn three_models() -> Text { file_a() + file_of(["chr1 . CDS 3 5 . + 0 ID=t3"]) }
+
+// Returns the reply to an import of those that's held up partway, while `meanwhile` runs.
+fn stalled_import(member: TestClient, project: Str, meanwhile: concurrent fn()) -> Reply {
+  (_, reply, _) = tasks.all(
+    () => stall_second_model(5s),
+    () => {
+      wait(500ms)
+      send_file(member, project, three_models())
+    },
+    () => {
+      wait(1s)
+      meanwhile()
+    },
+  )
+
+  reply
+}
+
+test "an import that's killed between two models saves none" {
+  with_references((ann, project) => {
+    expect stalled_import(ann, project, kill).end is not :status(200)
+    start([])
+    expect count_saved() == 0
+    expect counts(send_file(ann, project, three_models())) == (3, 0, 0)
+  })
+}
+
+test "a file that's sent while it's being saved is unchanged, and nobody sees half of it" {
+  with_references((ann, project) => {
+    first = stalled_import(ann, project, () => {
+      expect genes_found(ann).is_empty()
+      expect counts(send_file(ann, project, three_models())) == (3, 0, 3)
+    })
+
+    expect counts(first) == (3, 0, 0) and count_saved() == 3
+  })
+}
+
+// For this long, an import waits to check its models.
+fn lock_references(time: Duration) {
+  with db.Pool = db.new_pool(), db.Db = test_db.of_scene() {
+    db.transaction_no_retry(tx => {
+      _ = tx.execute_and_count("lock table reference")
+      rechecks.stay_open(edit tx, time)
+    })
+  }
+}
+
+test "someone who is removed while their file is being checked saves nothing" {
+  with_references((ann, project) => {
+    (cy, query) = (recruited(ann, project, "cy", :annotator), each("version=1", dry_run))
+    (_, late, removal) = tasks.all(
+      () => lock_references(3s),
+      () => {
+        wait(500ms)
+        send_file(cy, project, query: query)
+      },
+      () => {
+        wait(1s)
+        ann.delete("{project}/members/cy")
+      },
+    )
+
+    expect removal.status() == 204 and late.status() == 404 and count_saved() == 0
   })
 }

@@ -125,7 +125,7 @@ test "a recheck outlasts crashes and lost replies" {
   })
 }
 
-fn stay_open(edit tx: Tx, time: Duration) {
+pub fn stay_open(edit tx: Tx, time: Duration) {
   for _ in 0..time.seconds() {
     wait(1s)
     _ = tx.one<Int>("select 1")  // An idle transaction would be ended.
