@@ -55,3 +55,4 @@ None.
 - Spaces before an attribute's tag are skipped. A line's first `ID` and `Name` count, and all of its
   parents, each once. An empty value is still a value, so a model that `Parent=` or `Name=` leaves
   with an empty transcript or gene is refused.
+- Each copy of the server runs four imports at once. Any more wait, and get 503 after five minutes.

@@ -4,6 +4,7 @@ import json { AsText, Json }
 import sql { Row }
 import server/db { Tx }
 import server/http { Later, Request }
+import server/slots
 import server/verbs { Verbs }
 import ./access { Member }
 import ./drafts { Draft, Reading }
@@ -133,20 +134,30 @@ data Options is http.Query { version: Version, dry_run: TrueOrFalse = "false" }
 
 fn is_parameter(name: Str) -> Bool { name is "version" | "dry_run" }
 
-fn import_file(member: Member, request: Request, given: Later<Options>, file: http.Body) -> Report {
-  parameters.refuse_unknown(request, "an import has no such parameter", is_parameter)
-  options = given.read()
-  reading = request.compute(() => Frozen.of(read_file(file.bytes)))
+fn run(member: Member, request: Request, options: Options, file: [u8]) -> List<Outcome> {
+  reading = request.compute(() => Frozen.of(read_file(file)))
 
   // A version never changes, so the verdicts still hold when they're saved.
   candidates = db.snapshot(tx => check_all(edit tx, reading, options.version))
-
-  outcomes = if options.dry_run == "true" {
-    db.snapshot(tx => preview(member, edit tx, candidates))
-  } else {
-    // If these were serializable, large imports would conflict even in different projects.
-    db.read_committed(tx => save_all(member, edit tx, candidates))
+  if options.dry_run == "true" {
+    return db.snapshot(tx => preview(member, edit tx, candidates))
   }
+
+  // If these were serializable, large imports would conflict even in different projects.
+  db.read_committed(tx => save_all(member, edit tx, candidates))
+}
+
+fn import_file(member: Member, request: Request, given: Later<Options>, file: http.Body) -> Report {
+  parameters.refuse_unknown(request, "an import has no such parameter", is_parameter)
+  options = given.read()
+
+  // A running import holds one of this copy's 16 connections, and other requests need the rest.
+  outcomes = slots.run_when_free(
+    "imports",
+    () => 4,
+    5m,
+    () => run(member, request, options, file.bytes),
+  ) else fail error.unavailable("too many imports are waiting")
 
   Report {
     accepted: outcomes.count(model => model.status is :accepted),

@@ -412,3 +412,21 @@ test "someone who is removed while their file is being checked saves nothing" {
     expect removal.status() == 204 and late.status() == 404 and count_saved() == 0
   })
 }
+
+test "other requests don't wait for imports, however many there are" {
+  with_references((ann, project) => {
+    _ = stalled_import(ann, project, () => {
+      _ = tasks.map_index(21, i => {
+        if i > 0 {
+          expect counts(send_file(ann, project)) == (2, 0, 2)
+          return
+        }
+
+        wait(1s)
+        began_at = Clock.now()
+        expect models.send_model(ann, project).status() == 201 and genes_found(ann) == ["Ppd1"]
+        expect Clock.now() - began_at < 1s
+      })
+    })
+  })
+}
