@@ -2,72 +2,18 @@
 """Runs the built server on a reference of the largest size. Random models, and the largest ones, get
 the verdicts that a plain version of the spec gives, as they arrive and when they're rechecked. The
 references have lower case and uncertain bases, and two copies of the server share the rechecks."""
-import contextlib
 import hashlib
 import itertools
-import json
-import os
-import random
-import subprocess
+import sys
 import time
-import urllib.error
-import urllib.request
+
+sys.dont_write_bytecode = True
+from harness import call, make_exons, random_bases, rng, server, start_project, succeed, wait_until
 
 MAX_BASES = 256_000_000
 PAIRS = dict(zip("ACGT", "TGCA"))
 MEANINGS = dict(zip("ACGTRYSWKMBDHVN", "A C G T AG CT CG AT GT AC CGT AGT ACT ACG ACGT".split()))
 STOPS = {tuple("TAA"), tuple("TAG"), tuple("TGA")}
-rng = random.Random(1)
-token = ""
-
-
-def call(method, path, body=None):
-    headers = {"authorization": f"Bearer {token}"} if token else {}
-    if isinstance(body, dict):
-        body, headers["content-type"] = json.dumps(body).encode(), "application/json"
-    request = urllib.request.Request(os.environ["URL"] + path, body, headers, method=method)
-    try:
-        with urllib.request.urlopen(request, timeout=300) as reply:
-            return reply.status, json.load(reply)
-    except urllib.error.HTTPError as refusal:
-        return refusal.code, json.load(refusal)
-
-
-def succeed(method, path, body=None):
-    status, reply = call(method, path, body)
-    assert status in (200, 201), (method, path, status, reply)
-    return reply
-
-
-def wait_until(is_done):
-    deadline = time.monotonic() + 180
-    while not is_done():
-        assert time.monotonic() < deadline, "timed out"
-        time.sleep(0.2)
-
-
-def is_up(port):
-    with contextlib.suppress(OSError):
-        return urllib.request.urlopen(f"http://127.0.0.1:{port}/healthz").status == 200
-
-
-@contextlib.contextmanager
-def server(night_begins_at, copy=0):
-    # A zone whose clocks show 02:00 at that time.
-    west = (int(night_begins_at) - 2 * 3600) % 86400
-    port = int(os.environ["PORT"]) + copy
-    settings = {
-        "PORT": str(port),
-        "TZ": f"LAB{west // 3600}:{west // 60 % 60:02}:{west % 60:02}",
-        "ADMIN_NAME": "admin",
-        "ADMIN_PASSWORD": "password of admin",
-    }
-    with subprocess.Popen([os.environ["PROGRAM"]], env=os.environ | settings) as process:
-        try:
-            wait_until(lambda: is_up(port))
-            yield
-        finally:
-            process.terminate()
 
 
 def plain_verdict(exons, reference):
@@ -100,22 +46,6 @@ def agrees(verdict, exons, reference):
     return why["kind"] if why else "accepted"
 
 
-def make_exons(start, lengths, strand, slip_rate=0):
-    exons, before = [], 0
-    for length in lengths:
-        exons.append({"start": start, "end": start + length - 1, "strand": strand})
-        start += length + rng.randrange(20)
-    for exon in exons if strand == "+" else reversed(exons):
-        exon["phase"] = rng.randrange(3) if rng.random() < slip_rate else before % 3
-        before += exon["end"] - exon["start"] + 1
-    rng.shuffle(exons)
-    return exons
-
-
-def random_bases(count, letters):
-    return rng.randbytes(count).translate((letters * 256)[:256])
-
-
 def mixed_bases(count):
     """Has every code in both cases, and is rich in stops that are uncertain, on both strands."""
     codes = b"TTTTTTTTTTAAAAAAAAAARRRRYYYY" + "".join(MEANINGS).encode()
@@ -142,8 +72,7 @@ for _ in range(600):
     models.append(make_exons(len(clear) + rng.randrange(49_000), lengths, rng.choice("+-")))
 
 with server(night_begins_at=time.time() + 12 * 3600):
-    token = succeed("POST", "/sessions", {"name": "admin", "password": "password of admin"})["token"]
-    project = succeed("POST", "/projects", {"name": "Wheat"})["id"]
+    project = start_project()
     stored = succeed("PUT", "/references/chr1/1", as_fasta(first))
     assert stored["md5"] == hashlib.md5(first.upper()).hexdigest()
     assert call("PUT", "/references/chr1/2", second + b"A")[0] == 413
