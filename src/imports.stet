@@ -43,6 +43,17 @@ fn read_file(file: [u8]) -> Reading {
 data Candidate { draft: Draft, checked: Checked }
 
 fn check_draft(edit tx: Tx, draft: Draft, version: Version) -> Candidate {
+  // **The verdict is a submission's,** on the draft's exons against that version of its reference.
+  claim if succeeds {
+    any references.fetch_excerpt(_, model, name, fetched) returned some(excerpt) {
+      is_permutation(model.exons, draft.exons)
+        and name == draft.reference
+        and fetched == version
+        and result.checked.exons == model.exons
+        and result.checked.verdict == verdict.judge(model, excerpt)
+    }
+  }
+
   new = Submission { gene: draft.gene, reference: draft.reference, version, exons: draft.exons }
   checked = models.check(edit tx, new) catch Refusal(refusal) {
     code: error.Sentence = if refusal is :no_reference { "no_reference" } else { "bad_gff3" }
@@ -72,6 +83,14 @@ fn find_latest(member: Member, edit tx: Tx, new: Candidate) -> Earlier? {
 
 // Returns the id of the saved model that stands for this one, if any does.
 pub fn find_unchanged(member: Member, edit tx: Tx, new: Candidate) -> Int? {
+  // **No revision is dropped.** Only a model that's the same in every part stands for it.
+  claim if succeeds and result is some(id) {
+    any find_latest(_, _, _) returned some(saved) {
+      (saved.id, saved.gene, saved.version, saved.exons.value)
+        == (id, new.checked.gene, new.checked.verdict.version, new.checked.exons)
+    }
+  }
+
   latest = try find_latest(member, edit tx, new)
   is_same = latest.gene == new.checked.gene
     and latest.version == new.checked.verdict.version
@@ -135,6 +154,9 @@ data Options is http.Query { version: Version, dry_run: TrueOrFalse = "false" }
 fn is_parameter(name: Str) -> Bool { name is "version" | "dry_run" }
 
 fn run(member: Member, request: Request, options: Options, file: [u8]) -> List<Outcome> {
+  // **Looking saves nothing.**
+  claim if options.dry_run != "false" { models.save never called }
+
   reading = request.compute(() => Frozen.of(read_file(file)))
 
   // A version never changes, so the verdicts still hold when they're saved.
