@@ -25,8 +25,8 @@ fn set_up_team(name: Str) -> Customer {
   _ = send_model(annotator, project, gene: "{name}-sound")
   _ = send_model(curator, project, two_exons(0), gene: "{name}-shifted")
   file = file_of(["chr1 . CDS 3 5 . + 0 ID={name}-imported"])
-  for option in ["true", "false"] {
-    _ = send_file(annotator, project, file, "version=1&dry_run={option}")
+  for option in ["false", "true"] {
+    expect send_file(annotator, project, file, "version=1&dry_run={option}").status() == 200
   }
 
   _ = curator.get("/models?after={curator.get("/models?limit=1").text_at("next")}")

@@ -148,20 +148,26 @@ fn save_all(member: Member, edit tx: Tx, candidates: [Candidate]) -> List<Outcom
 }
 
 // A Bool would also take "1", "on" and "yes", and take an empty value for false.
-type TrueOrFalse = Text where it is "true" | "false", "must be true or false"
-data Options is http.Query { version: Version, dry_run: TrueOrFalse = "false" }
+type YesOrNo = yes | no
+
+YesOrNo is http.Query {
+  yes as "true"
+  no as "false"
+}
+
+data Options is http.Query { version: Version, dry_run: YesOrNo = :no }
 
 fn is_parameter(name: Str) -> Bool { name is "version" | "dry_run" }
 
 fn run(member: Member, request: Request, options: Options, file: [u8]) -> List<Outcome> {
   // **Looking saves nothing.**
-  claim if options.dry_run != "false" { models.save never called }
+  claim if options.dry_run is :yes { models.save never called }
 
   reading = request.compute(() => Frozen.of(read_file(file)))
 
   // A version never changes, so the verdicts still hold when they're saved.
   candidates = db.snapshot(tx => check_all(edit tx, reading, options.version))
-  if options.dry_run == "true" {
+  if options.dry_run is :yes {
     return db.snapshot(tx => preview(member, edit tx, candidates))
   }
 
