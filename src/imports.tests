@@ -1,9 +1,11 @@
 import tasks
+import server/db { Schema }
 import server/scenarios { Reply, TestClient, becomes_true, kill, start, wait }
 import server/test_db
 import ./copies { on_second, start_second_copy }
+import ./database { Migrations }
 import ./gff3 { file_of }
-import ./main { with_server }
+import ./main { environment, with_server }
 import ./models { broken, intact }
 import ./people { joined }
 import ./projects { new_project, recruited }
@@ -290,6 +292,34 @@ test "a file that's sent several times at once, on two copies, is saved once" {
     expect replies.all(reply => ids(reply) == ids(replies[0]))
     expect replies.map(reply => reply.int_at("unchanged")).sorted() == [0, 2, 2]
     expect count_saved() == 2
+  })
+}
+
+const steps_before_transcripts = 16
+const older_model: Sql = """
+  insert into st_member (id, name, login_name, stamp) values ('m1', 'di', 'di', '');
+  insert into st_seat (tenant, who, role) values ('tenant:old', 'm1', 'curator');
+  insert into project values ('tenant:old', 'Wheat');
+  insert into reference (name, version, bases) values ('chr1', 1, 'GGATG');
+  insert into model (project, annotator_id, gene, reference, version, exons, status)
+  values ('tenant:old', 'm1', 'c', 'chr1', 1, '[\{"start":3,"end":5,"strand":"+","phase":0}]', 'accepted')
+  """
+
+test "a model from before imports still opens, and has no transcript" {
+  steps = Migrations.steps[..steps_before_transcripts]
+  test_db.run(main.main, steps, settings: environment, inserts: [older_model], () => {
+    ann = joined("ann")
+    with db.Pool = db.new_pool(), db.Db = test_db.of_scene() {
+      _ = db.execute("""
+        insert into st_seat (tenant, who, role)
+        select 'tenant:old', id, 'curator' from st_member where name = 'ann'
+        """)
+    }
+
+    older = ann.get("/models/1")
+    expect older.text_at("gene") == "c" and not older.contains("transcript")
+    reply = send_file(ann, "/projects/tenant:old", file_of(["chr1 . CDS 3 5 . + 0 ID=c"]))
+    expect ids(reply) == [2] and genes_found(ann) == ["c", "c"]
   })
 }
 
