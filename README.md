@@ -2,8 +2,9 @@
 
 An HTTP service on Postgres that checks the reading frames of gene models. An annotator submits a
 model's exons, and names a version of a reference sequence. The model is accepted, or rejected with
-the exon where its frame first breaks. When a reference gets a new version, its models are rechecked
-that night. Curators search their projects' models.
+the exon where its frame first breaks. A whole GFF3 file of models can be imported at once. When a
+reference gets a new version, its models are rechecked that night. Curators search their projects'
+models.
 
 ## Running it
 Build it with `stet release`. With `DATABASE_URL` naming an empty database on Postgres 14 or later:
@@ -12,7 +13,7 @@ Build it with `stet release`. With `DATABASE_URL` naming an empty database on Po
 
 It listens on `HOST` and `PORT` (127.0.0.1:8080), and `HOSTS` lists the names that it answers to.
 Rechecks start at 02:00 in the machine's time zone, or in `TZ`. An upload needs about five times its
-size in memory. Any number of copies can share the database.
+size in memory, and an import up to about 250 MB. Any number of copies can share the database.
 
     url=http://127.0.0.1:8080
     field() { python3 -c "import json, sys; print(json.load(sys.stdin)['$1'])"; }
@@ -59,29 +60,67 @@ but none is rechecked against it. A version that exists gets 409 `version_exists
 | `PUT /projects/:project/members/:name` | A curator | Gives someone the `role` "annotator" or "curator" |
 | `DELETE /projects/:project/members/:name` | A curator | Removes them |
 | `POST /projects/:project/models` | A member | Checks and saves a model. It honors an `Idempotency-Key` |
+| `POST /projects/:project/imports` | A member | Checks and saves a GFF3 file's models. It takes `version` and `dry_run` |
 | `GET /models/:id` | Its annotator or a curator | Returns it, with its exons |
-| `GET /models` | Signed in | Searches by `gene`, `annotator`, `status`, `error`, `project`, `recheck_status` and `recheck_error`, newest first |
+| `GET /models` | Signed in | Searches by `gene`, `transcript`, `annotator`, `status`, `error`, `project`, `recheck_status` and `recheck_error`, newest first |
 | `GET /healthz` | Anyone | Says whether this copy is serving. It doesn't ask the database |
 
 **Whoever holds an invitation's code can become that person.** That includes the admin, who can get
 a new code for anyone who hasn't accepted. Giving such a person a role gets 409 `not_accepted`. The
 service can't tell who used a code, so wait to hear from someone that they're in before you add them.
 
-A search takes only its seven filters, `after` and `limit`, spelled exactly. Any other parameter gets
+A search takes only its eight filters, `after` and `limit`, spelled exactly. Any other parameter gets
 400, even if it's empty, and the reply's `field` names the first. An empty filter counts as not given.
 
 A search by `annotator`, giving a role and removing a member find the account that sign-in would,
-so "CY" is cy, but "Ea" isn't Éa. Replies have the account's own spelling. A `gene` has to match
-exactly, since `dl` and `Dl` are different genes.
+so "CY" is cy, but "Ea" isn't Éa. Replies have the account's own spelling. A `gene` or a
+`transcript` has to match exactly, since `dl` and `Dl` are different genes.
 
 Lists, apart from that of sign-ins, come in pages of up to 100. Pass a page's `next` as `after`.
+
+## Importing GFF3
+    api "$url/projects/$project/imports?version=1&dry_run=true" --data-binary @genes.gff3
+
+Models can't be deleted, so look first with `dry_run=true`. That gives the same reply, but saves
+nothing, so new models have no `id`. Leave it out to save them.
+
+- **Each `CDS` line is an exon,** in the model of each of its parents. That parent's ID is the model's
+  `transcript`, and a CDS with no `Parent` goes by its own `ID`. Lines may come in any order. Blank
+  lines and comments are skipped, and `##FASTA` ends the reading.
+- **The `gene`** is found by following first parents from the transcript to the top. It's that
+  feature's `Name`, or its ID if it has no `Name` or no line. Where lines share an ID, the first counts.
+- **Column 1 names the reference,** at the `version` that you give. Percent escapes are decoded there
+  and in `ID`, `Parent` and `Name`.
+- **Phases are converted for you.** GFF3's 1 becomes our 2, and its 2 our 1, and a rejection's message
+  speaks of ours. So **a partial gene that starts mid-codon is rejected,** with `wrong_phase` in exon 1.
+- **A model is unchanged** if your own latest in this project with that reference and transcript has
+  the same gene, version and exons. The reply has that one's `id`, and nothing new is saved.
+
+The reply counts the models that are `accepted`, `rejected` and `unchanged`, so an unchanged one is
+counted twice. It lists the `models` in the order in which CDS lines first name them. Each has its
+`id`, `gene`, `transcript`, `status` and `unchanged`. A rejected one also has its `rejection`, and the
+`line` of the exon that this names. Once saved, they're like any other model, with a `transcript`.
+
+An import saves all of its new models or none. These refusals save nothing:
+
+| Reply | For |
+|-|-|
+| 400, with a `field` | A missing or bad `version`, a `dry_run` other than `true` or `false`, or any other parameter |
+| 400 `bad_gff3`, "Line 7: …" | The first line with the wrong number of columns or a bad escape, or a CDS with bad coordinates, strand or phase, or with neither `Parent` nor `ID` |
+| The same, at a model's first CDS line | Failing that, the first model that a submission would refuse, that lies on two references, whose parents loop, or whose transcript isn't 1 to 200 characters. If its version doesn't exist, the code is `no_reference` |
+| 400 `bad_gff3` | A file with no CDS |
+| 413 | A file over 20 MB, or with more than 5,000 models, 100,000 exons or 20 million coding bases |
+
+The largest file takes about 5 s. A project's imports take turns to save, and a change to its members
+waits for them.
 
 ## Limits to know about
 - **A recheck doesn't replace a status.** A model that an update broke is still "accepted", so search
   by `recheck_status` to find it.
-- **A phase isn't GFF3's.** It's the coding length before the exon, modulo three. Where GFF3 has 1,
-  send 2, and where it has 2, send 1.
-- **A model needs no start codon or final stop,** so a partial gene can be accepted.
+- **A phase isn't GFF3's.** It's the coding length before the exon, modulo three. In a submission,
+  send 2 where GFF3 has 1, and 1 where it has 2. Only an import converts them.
+- **A model needs no start codon or final stop,** so a partial gene can be accepted if it starts
+  and ends with a whole codon.
 - **Every base of an exon is coding,** so leave out untranslated regions.
 - **Only the standard genetic code is known.** A mitochondrial gene or a selenoprotein may be wrongly
   judged.
@@ -108,6 +147,11 @@ Lists, apart from that of sign-ins, come in pages of up to 100. Pass a page's `n
   order fails only if there are none, if they're on both strands or if two overlap.
 - The row that a submission inserts has its gene, reference, version and exons, and the verdict on
   those exons against that version. A recheck's verdict is on its model's exons and reference.
+- A converted phase is right by our count just when it was right by GFF3's.
+- An import judges the exons that it gathered for a model as a submission does, against the version
+  that it names. A model is only found unchanged if a saved one that was looked up has the same gene,
+  version and exons. Gathering the exons, and looking up the right model, are only tested.
+- A dry run adds no model.
 - Reading an upload keeps every letter that isn't on a header line, in order, as an upper-case IUPAC
   code. A line may end with LF, CR or both. Refusing a second sequence is only tested.
 
@@ -126,8 +170,9 @@ bases under the exons. They don't say that a request succeeds.
 a version that exists, an accepted model has no rejection, a project has a curator, and whoever is
 given a role has accepted their invitation.
 
-**Checked as it's built:** only the three routes for models call the functions that give access to
-a caller's models, and no statement changes a model's exons, version or status.
+**Checked as it's built:** only the routes that submit, import, show and search models call the
+functions that give access to a caller's models. One function adds them, and it only takes a model
+that has been checked. No statement changes a model's transcript, exons, version or status.
 
 **Only tested:**
 - Storing a reference and fetching its bases. Generated excerpts are compared with plain slices. A
@@ -136,9 +181,14 @@ a caller's models, and no statement changes a model's exons, version or status.
 - That an upload without `older=true` is stored only as the newest, even when uploads race on two
   copies.
 - That valid uploads and submissions succeed, a rejection's wording, and showing a saved verdict.
+- Reading GFF3, an import's refusals and its reply. Generated files are compared with a plain
+  version's models, and a script compares what's imported with the same models submitted alone.
+- That an import saves all of its models or none through crashes, and that a file which is sent twice
+  is saved once, even at the same time on two copies. Requests don't wait for other people's imports,
+  apart from more imports and changes to that project's members.
 - That a search finds all that it should, and that every route keeps projects apart. No reply
   depends on what's in a model that the caller may not see, though ids show how many there are.
-- That a search uses or refuses each parameter that has a value.
+- That a search or an import uses or refuses each parameter that has a value.
 - That a person's name finds the same account in each route as at sign-in.
 - That every model is rechecked against the newest version and has that verdict saved, even through
   crashes, and with two copies of the server at work. Requests don't wait for slow rechecks.
