@@ -346,7 +346,7 @@ test "a dry run saves nothing, and gives the same reply but for the new models' 
 
 // ## Failures and delays
 
-test "whatever fails, an import saves all of its models or none, and a retry saves the rest" {
+test "whatever fails, an import saves all of its models or none, and is safe to send again" {
   set_time_limit(5m)
   with_references((ann, project) => {
     reply = simulate(() => send_file(ann, project))
