@@ -1,7 +1,11 @@
 # Notes
 
 ## Open questions
-None.
+- **Should the admin be able to withdraw a version that a model names?** For now that gets 409
+  `version_in_use`, even if the model was rejected. The models have to stay and the number would be
+  free, so another file could take it, and their verdicts would be about other bases (rules 1 and 3).
+  So one submission keeps a mistaken upload on offer. The other way is to withdraw it and retire its
+  number for good.
 
 ## Rules that must always hold
 1. My model is never accepted if an exon's phase is wrong, if its coding length isn't a multiple of
@@ -22,6 +26,9 @@ None.
 10. An imported model gets the verdict that the same exons, with our phases, get when submitted
     alone.
 11. If I send the same file twice, in a row or at once, each model is saved once.
+12. Only the admin can withdraw an upload.
+13. A withdrawal takes away that one version, and never another version or anyone's model. One that's
+    refused changes nothing.
 
 ## Other rules
 - A rejected model is saved, and its submission gets 201. A revision is a new model, and nothing
@@ -37,6 +44,12 @@ None.
   but exactly `true` counts as not given.
 - A model that's submitted against an older version is rechecked the next night too. If the server
   is down at 02:00, the rechecks start when it's back.
+- A withdrawal removes the rechecks against that version at once, and an earlier recheck doesn't come
+  back. Those models are rechecked the next night, if a version that's left is newer than their own.
+- If a version is withdrawn while an import or a recheck is checking against it, that starts again
+  with what's there now. If it's already saving, the withdrawal waits for it.
+- A withdrawal ignores an `Idempotency-Key`, so one that's sent again takes away whatever has that
+  number by then.
 - A role is held in one project. An annotator's search finds only their own models, and whoever
   leaves a project loses sight of theirs. The admin sees no project without belonging to it.
 - A search or an import names an unknown parameter before any bad value. One with no name, as in
