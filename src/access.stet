@@ -93,7 +93,7 @@ pub fn editable_seats(curator: Curator) -> sql.Writable<Seats> { Seats.writable(
 pub fn names() -> sql.Rows<MemberName> { members_sql.member_names() }
 
 // ## References
-// Anyone who is signed in may read them, and only the admin adds to them.
+// Anyone who is signed in may read them, and only the admin adds or withdraws one.
 
 pub type References {}
 References is tables.Shared { name = "reference" }

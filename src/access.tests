@@ -7,6 +7,7 @@ import ./models { intact, send_model, two_exons }
 import ./people { joined }
 import ./projects { new_project, recruited }
 import ./references { publish }
+import ./sessions { signed_in }
 
 with scenarios
 
@@ -33,6 +34,8 @@ fn set_up_team(name: Str) -> Customer {
 
   Customer {
     people: [curator, annotator],
+    staff: [signed_in("admin")],
+    staff_only: ["DELETE /references/:name/:version"],
     refused: [(annotator, "PUT DELETE /projects/:project/members/*")],
     leavers: [(spare, curator.new_request("DELETE", "{project}/members/{name}-spare", ""))],
   }

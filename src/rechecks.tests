@@ -21,7 +21,7 @@ fn count_behind(version: Int) -> Int {
   test_db.rows("select checked_version from model").count(found => found[0] != some("{version}"))
 }
 
-fn expect_rechecked(version: Int) { expect becomes_true(5m, () => count_behind(version) == 0) }
+pub fn expect_rechecked(version: Int) { expect becomes_true(5m, () => count_behind(version) == 0) }
 
 test "an update is rechecked at two at night, and no model's own status changes" {
   with_project((cy, project) => {

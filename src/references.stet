@@ -1,5 +1,5 @@
 // Reference sequences, which every project shares. An update is a new version, and a version never
-// changes once it's stored.
+// changes once it's stored. It can be withdrawn until a model names it, which frees its number.
 import error
 import json { Json }
 import sql { Row }
@@ -26,6 +26,7 @@ const upload_limits = http.Options {
 pub fn add_routes(edit router: http.Router<Text>) {
   router.read("GET /references", list_versions)
   router.with(upload_limits, group => group.write("PUT /references/:name/:version", add_version))
+  router.write("DELETE /references/:name/:version", withdraw)
 }
 
 pub type ReferenceName = Text where 1 <= it.char_count() <= 200
@@ -89,6 +90,17 @@ fn add_version(
 
     Created(added)
   })
+}
+
+fn withdraw(admin: Staff<Text>, name: ReferenceName, version: Version) {
+  db.read_committed(tx => {
+    tx.must_change(
+      "delete from {access.editable_references(admin)} where name = {name} and version = {version}"
+    )
+  }) catch error.Error { cause: :foreign_key(_), .. } {
+    // Another file could take its number, and that model's verdict would be about other bases.
+    fail error.conflict("A model names that version, so it has to stay.", code: "version_in_use")
+  }
 }
 
 // The reference has to exist.

@@ -1,9 +1,15 @@
 import tasks
-import server/scenarios { Reply, TestClient, anonymous, wait }
+import server/scenarios { Reply, TestClient, anonymous, becomes_true, wait }
 import server/test_db
 import ./copies { on_second, start_second_copy }
+import ./gff3 { file_of }
+import ./imports { send_file }
 import ./main { with_server }
+import ./models { broken, exons_on, intact, send_model, two_exons, with_project }
 import ./people { joined }
+import ./projects { new_project }
+import ./rechecks { skip }
+import ./search { genes_found }
 import ./sessions { signed_in }
 import ./transcript { Exon, Strand }
 
@@ -223,6 +229,129 @@ test "an excerpt is cut from the version that's named" (
         expect db.snapshot(tx => fetch_excerpt(edit tx, Transcript(exons), "chr1", 2))
           == Excerpt { name: "chr1", version: 2, length: whole.size, bases }
       }
+    }
+  })
+}
+
+// ## Withdrawing
+
+pub fn send_withdrawal(sender: TestClient, name: Str, version: Int) -> Reply {
+  sender.delete("/references/{name}/{version}")
+}
+
+pub fn unpublish(name: Str, version: Int) {
+  expect send_withdrawal(signed_in("admin"), name, version).status() == 204
+}
+
+fn expect_not_newest(reply: Reply, highest: Int) {
+  expect reply.status() == 409 and reply.text_at("code") == "not_newest"
+  expect reply.text_at("error").contains(" {highest}.")
+}
+
+test "the admin corrects a mistyped version, and a wrong file" {
+  with_server(() => {
+    (admin, ann) = (signed_in("admin"), joined("ann"))
+    (project, exon) = (new_project(ann), exons_on(:forward, [(1, 12, 0)]))
+    (sound, with_stop) = ("ATGAAACCCTAA", "ATGTAACCCTAA")
+    for name in ["chr1", "chr2"] { publish(name, 1, sound) }
+    publish("chr1", 20, with_stop)
+    on_chr1 = send_model(ann, project, exon)
+    expect on_chr1.text_at("status") == "accepted"
+    expect_not_newest(upload(admin, "chr1", 2, with_stop), 20)
+
+    expect send_withdrawal(anonymous(), "chr1", 20).status() == 401
+    for version in [20, 7] { expect send_withdrawal(ann, "chr1", version).status() == 403 }
+    for path in ["chr1/7", "chr1/0", "chr1/x", "CHR1/20"] {
+      expect admin.delete("/references/{path}").status() == 404
+    }
+
+    expect listed(ann) == [("chr1", 1), ("chr1", 20), ("chr2", 1)]
+
+    unpublish("chr1", 20)
+    expect send_withdrawal(admin, "chr1", 20).status() == 404
+    expect listed(ann) == [("chr1", 1), ("chr2", 1)]
+    file = file_of(["chr1 . CDS 1 12 . + 0 ID=t1"])
+    for late in [
+      send_model(ann, project, exon, version: 20),
+      send_file(ann, project, file, "version=20"),
+    ] {
+      expect late.status() == 400 and late.text_at("code") == "no_reference"
+    }
+
+    expect genes_found(ann) == ["Ppd1"] and genes_found(ann, "status=accepted") == ["Ppd1"]
+
+    publish("chr1", 2, with_stop)
+    for version in [3, 4] { publish("chr1", version, sound) }
+    unpublish("chr1", 3)
+    expect listed(ann) == [("chr1", 1), ("chr1", 2), ("chr1", 4), ("chr2", 1)]
+    expect_not_newest(upload(admin, "chr1", 3, sound), 4)
+    unpublish("chr1", 4)
+
+    publish("chr3", 1, with_stop)
+    unpublish("chr3", 1)
+    expect listed(ann) == [("chr1", 1), ("chr1", 2), ("chr2", 1)]
+    corrected = upload(admin, "chr3", 1, sound)
+    expect corrected.status() == 201
+    expect corrected.text_at("md5") == "f634d8743b57b8e704a6ff1e55e01b30"
+    on_chr3 = send_model(ann, project, exon, reference: "chr3")
+    expect on_chr3.text_at("status") == "accepted"
+
+    skip(1h)
+    path = "/models/{on_chr1.int_at("id")}"
+    expect becomes_true(5m, () => ann.get(path).contains("recheck"))
+    spoiled = ann.get(path)
+    expect spoiled.text_at("status") == "accepted" and spoiled.int_at("recheck.version") == 2
+    expect spoiled.text_at("recheck.status") == "rejected"
+    expect spoiled.text_at("recheck.rejection.kind") == "early_stop"
+    expect spoiled.int_at("recheck.rejection.exon") == 1
+    expect not ann.get("/models/{on_chr3.int_at("id")}").contains("recheck")
+  })
+}
+
+test "who is asking comes before whether a withdrawal's path names a version" {
+  with_server(() => {
+    publish("chr1", 1, "ACGT")
+    senders = [anonymous(), joined("ann"), signed_in("admin")]
+    versions = ["0", "-1", "x", "1.0", "1%20", "4294967297", "18446744073709551617"]
+    names = ["Chr1", "chr1%20", "chr_", "%25", "c".repeat(201)]
+    for path in versions.map(bad => "chr1/{bad}") + names.map(bad => "{bad}/1") {
+      expect senders.map(sender => sender.delete("/references/{path}").status()) == [401, 403, 404]
+    }
+
+    // The server refuses a control byte in any path, before it looks for a route.
+    expect senders.all(sender => sender.delete("/references/chr1%00/1").status() == 400)
+    expect listed(senders[1]) == [("chr1", 1)]
+  })
+}
+
+test "a version that a model names stays, whatever the model's verdict" {
+  with_project((cy, project) => {
+    admin = signed_in("admin")
+    sent = send_model(cy, project, two_exons(each(1, 2)))
+    stored = cy.get("/references").body
+
+    refused = send_withdrawal(admin, "chr1", 1)
+    expect refused.status() == 409 and refused.text_at("code") == "version_in_use"
+    expect upload(admin, "chr1", 1, broken).text_at("code") == "version_exists"
+    expect cy.get("/references").body == stored
+    expect cy.get("/models/{sent.int_at("id")}").body == sent.body
+  })
+}
+
+test "of withdrawals that race on two copies, one succeeds, and neither copy has the version" {
+  with_project((cy, project) => {
+    _ = start_second_copy()
+    publish("chr1", 2, intact)
+    expect listed(on_second(cy)).size == 2
+    admins = [signed_in("admin"), on_second(signed_in("admin"))]
+    statuses = simulate(only: [], () => {
+      tasks.map_index(2, i => send_withdrawal(admins[i], "chr1", 2).status())
+    })
+
+    expect statuses.sorted() == [204, 404]
+    for client in [cy, on_second(cy)] {
+      expect listed(client) == [("chr1", 1)]
+      expect send_model(client, project, version: 2).text_at("code") == "no_reference"
     }
   })
 }
