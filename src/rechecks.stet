@@ -87,3 +87,12 @@ fn save_batch(reference: Text, edit tx: Tx, _: Text, batch: List<Rechecked>) {
 
   if batch.size == batch_size { Batches {}.add(edit tx, reference, "") }
 }
+
+// Removes the rechecks against a version that's being withdrawn. Otherwise their models wouldn't be
+// behind any version up to that one, even a new file with its number.
+pub fn forget(edit tx: Tx, reference: Str, version: Int) {
+  tx.execute("""
+    update {access.models_for_recheck()} set recheck = null
+    where reference = {reference} and checked_version = {version}
+    """)
+}

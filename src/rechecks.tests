@@ -4,7 +4,7 @@ import server/test_db
 import ./copies { start_second_copy }
 import ./models { broken, exons_on, intact, send_model, with_project }
 import ./projects { new_project }
-import ./references { listed, publish, upload }
+import ./references { listed, publish, send_withdrawal, unpublish, upload }
 import ./search { genes_found }
 import ./sessions { signed_in }
 
@@ -21,7 +21,7 @@ fn count_behind(version: Int) -> Int {
   test_db.rows("select checked_version from model").count(found => found[0] != some("{version}"))
 }
 
-pub fn expect_rechecked(version: Int) { expect becomes_true(5m, () => count_behind(version) == 0) }
+fn expect_rechecked(version: Int) { expect becomes_true(5m, () => count_behind(version) == 0) }
 
 test "an update is rechecked at two at night, and no model's own status changes" {
   with_project((cy, project) => {
@@ -266,5 +266,64 @@ test "a slow copy's verdict doesn't replace one on a newer version" {
     }
 
     expect count_behind(3) == 0 and genes_found(cy, "recheck_status=accepted") == ["Ppd1"]
+  })
+}
+
+// ## Withdrawn versions
+
+test "a withdrawal removes its version's rechecks, and the next night uses the correction" {
+  with_project((cy, project) => {
+    publish("chr2", 1, intact)
+    sent = send_model(cy, project)
+    _ = send_model(cy, project, gene: "elsewhere", reference: "chr2")
+    for name in ["chr1", "chr2"] { publish(name, 20, intact) }
+    skip(1h)
+    expect_rechecked(20)
+
+    unpublish("chr1", 20)
+    path = "/models/{sent.int_at("id")}"
+    expect cy.get(path).body == sent.body
+    expect genes_found(cy, "recheck_status=accepted") == ["elsewhere"]
+
+    correction = each(2, 20)
+    publish("chr1", correction, broken)
+    skip(day)
+    expect becomes_true(5m, () => genes_found(cy, "recheck_error=early_stop") == ["Ppd1"])
+    expect cy.get(path).int_at("recheck.version") == correction
+  })
+}
+
+test "rechecks stay if another version is withdrawn, or their own is refused" {
+  with_project((cy, project) => {
+    path = "/models/{send_model(cy, project).int_at("id")}"
+    for version in [2, 3] { publish("chr1", version, broken) }
+    _ = send_model(cy, project, version: 3)
+    skip(1h)
+    expect_rechecked(3)
+    rechecked = cy.get(path).body
+
+    publish("chr1", 4, intact)
+    for version in [2, 4] { unpublish("chr1", version) }
+    expect send_withdrawal(signed_in("admin"), "chr1", 3).status() == 409
+    expect cy.get(path).body == rechecked
+  })
+}
+
+test "whatever fails, a version and its rechecks are withdrawn together or not at all" {
+  set_time_limit(5m)
+  with_project((cy, project) => {
+    _ = send_model(cy, project)
+    publish("chr1", 2, broken)
+    with db.Pool = db.new_pool(), db.Db = test_db.of_scene() {
+      batch = db.snapshot(tx => check_batch(edit tx, "chr1"))
+      db.transaction(tx => save_batch("chr1", edit tx, "", batch))
+    }
+
+    admin = signed_in("admin")
+    reply = simulate(() => send_withdrawal(admin, "chr1", 2))
+    is_stored = listed(cy).has(("chr1", 2))
+    expect genes_found(cy, "recheck_status=rejected").size == if is_stored { 1 } else { 0 }
+    if reply.end is :status(204) { expect not is_stored }
+    expect genes_found(cy, "status=accepted") == ["Ppd1"]
   })
 }

@@ -10,6 +10,7 @@ import server/row
 import server/verbs { Verbs }
 import ./access
 import ./dna
+import ./rechecks
 import ./splice { Excerpt }
 import ./transcript { Transcript }
 
@@ -23,10 +24,15 @@ const upload_limits = http.Options {
   time_limit: 10m,
 }
 
+// A withdrawal may have to remove a recheck from every model on its reference.
+const withdrawal_limits = http.Options { time_limit: 10m }
+
 pub fn add_routes(edit router: http.Router<Text>) {
   router.read("GET /references", list_versions)
   router.with(upload_limits, group => group.write("PUT /references/:name/:version", add_version))
-  router.write("DELETE /references/:name/:version", withdraw)
+  router.with(withdrawal_limits, group => {
+    group.write("DELETE /references/:name/:version", withdraw)
+  })
 }
 
 pub type ReferenceName = Text where 1 <= it.char_count() <= 200
@@ -97,6 +103,7 @@ fn withdraw(admin: Staff<Text>, name: ReferenceName, version: Version) {
     tx.must_change(
       "delete from {access.editable_references(admin)} where name = {name} and version = {version}"
     )
+    rechecks.forget(edit tx, name, version)
   }) catch error.Error { cause: :foreign_key(_), .. } {
     // Another file could take its number, and that model's verdict would be about other bases.
     fail error.conflict("A model names that version, so it has to stay.", code: "version_in_use")
