@@ -12,6 +12,7 @@ import server/owned
 import server/row_ids
 import server/tables { Admits, OfTenant }
 import server/verbs
+import ./references { Upload }
 
 // ## Callers
 // A role is held in one project. Whoever isn't in the path's project gets 404.
@@ -102,6 +103,17 @@ pub fn references() -> sql.Rows<References> { References.rows().read_only() }
 
 pub fn editable_references(_: Staff<Text>) -> sql.Writable<References, sql.Everyone> {
   References.rows()
+}
+
+// Returns what's now stored under these names and numbers, which can't be withdrawn until the
+// commit. The statement is here because a lock needs rows that could be written.
+pub fn lock_versions(edit tx: Tx, wanted: [Upload]) -> List<Upload> {
+  (names, versions) = (wanted.map(upload => upload.name), wanted.map(upload => upload.version))
+  tx.all<Upload>("""
+    select name, version, md5 from {References.rows()}
+    where (name, version) in (select * from unnest({names}::text[], {versions}::bigint[]))
+    for key share
+    """)
 }
 
 // ## Models

@@ -8,7 +8,7 @@ import server/jobs
 import server/jobs_sql
 import server/row
 import ./access
-import ./references
+import ./references { Upload }
 import ./transcript { Exon, Transcript }
 import ./verdict { Verdict }
 
@@ -41,21 +41,25 @@ pub fn run_batches() {
   Batches {}.run(:exact, try_batch, save_batch, jobs.Options { max_concurrent: 4 })
 }
 
-fn try_batch(reference: Text, _: jobs.Job<Text>) -> List<Rechecked> {
+fn try_batch(reference: Text, _: jobs.Job<Text>) -> Batch {
   db.snapshot(tx => check_batch(edit tx, reference))
 }
 
 data Behind is Row { id: Int, reference: Text, exons: AsText<List<Exon>> }
 data Rechecked { id: Int, verdict: Verdict }
+data Batch { against: List<Upload>, models: List<Rechecked> }
 
-fn check_batch(edit tx: Tx, reference: Str) -> List<Rechecked> {
+fn check_batch(edit tx: Tx, reference: Str) -> Batch {
   newest = references.newest_version(edit tx, reference)
   batch = tx.all<Behind>("""
     select id, reference, exons from {access.models_for_recheck()}
     where reference = {reference} and checked_version < {newest} limit {batch_size}
     """)
 
-  batch.map(behind => recheck(edit tx, behind, newest))
+  Batch {
+    against: references.find_uploads(edit tx, [reference], newest),
+    models: batch.map(behind => recheck(edit tx, behind, newest)),
+  }
 }
 
 fn recheck(edit tx: Tx, behind: Behind, newest: Int) -> Rechecked {
@@ -77,15 +81,18 @@ fn recheck(edit tx: Tx, behind: Behind, newest: Int) -> Rechecked {
 }
 
 // The next batch's job is saved with this one's verdicts, so a crash loses neither.
-fn save_batch(reference: Text, edit tx: Tx, _: Text, batch: List<Rechecked>) {
-  for done in batch {
+fn save_batch(reference: Text, edit tx: Tx, _: Text, batch: Batch) {
+  // If its version has been withdrawn since, the batch is checked again.
+  if not references.hold(edit tx, batch.against) { return Batches {}.add(edit tx, reference, "") }
+
+  for done in batch.models {
     tx.execute("""
       update {access.models_for_recheck()} set recheck = {AsText(done.verdict)}
       where id = {done.id} and checked_version < {done.verdict.version}
       """)
   }
 
-  if batch.size == batch_size { Batches {}.add(edit tx, reference, "") }
+  if batch.models.size == batch_size { Batches {}.add(edit tx, reference, "") }
 }
 
 // Removes the rechecks against a version that's being withdrawn. Otherwise their models wouldn't be

@@ -327,3 +327,42 @@ test "whatever fails, a version and its rechecks are withdrawn together or not a
     expect genes_found(cy, "status=accepted") == ["Ppd1"]
   })
 }
+
+test "a batch is checked again if its version is withdrawn or replaced before it's saved" {
+  with_project((cy, project) => {
+    path = "/models/{send_model(cy, project).int_at("id")}"
+    publish("chr1", 2, broken)
+    publish("chr1", 20, intact)
+    newest = each(2, 20)
+    with db.Pool = db.new_pool(), db.Db = test_db.of_scene() {
+      stale = db.snapshot(tx => check_batch(edit tx, "chr1"))
+      unpublish("chr1", 20)
+      if newest == 20 { publish("chr1", 20, broken) }
+      db.transaction(tx => save_batch("chr1", edit tx, "", stale))
+    }
+
+    expect_rechecked(newest)  // The night is still an hour away.
+    expect cy.get(path).text_at("recheck.status") == "rejected"
+  })
+}
+
+test "a withdrawal waits for a batch that's being saved, and removes its rechecks too" {
+  with_project((cy, project) => {
+    sent = send_model(cy, project)
+    publish("chr1", 20, broken)
+    skip(59m + 50s)
+    _ = tasks.all(
+      () => lock_models(30s),
+      () => {
+        wait(22s)
+        expect test_db.rows("select status from st_jobs") == [[some("running")]]
+        began_at = Clock.now()
+        unpublish("chr1", 20)
+        expect Clock.now() - began_at > 5s
+      },
+    )
+
+    expect becomes_true(5m, () => test_db.rows("select id from st_jobs").is_empty())
+    expect cy.get("/models/{sent.int_at("id")}").body == sent.body
+  })
+}

@@ -99,6 +99,7 @@ fn add_version(
 }
 
 fn withdraw(admin: Staff<Text>, name: ReferenceName, version: Version) {
+  // The delete waits for whoever holds the version. At this level, `forget` sees what they saved.
   db.read_committed(tx => {
     tx.must_change(
       "delete from {access.editable_references(admin)} where name = {name} and version = {version}"
@@ -117,6 +118,24 @@ pub fn newest_version(edit tx: Tx, name: Str) -> Int {
       "select version from {access.references()} where name = {name} order by version desc limit 1"
     )
   )
+}
+
+// Which file a version was. Its name and number aren't enough, since a withdrawal frees them.
+pub data Upload is Row { name: Text, version: Int, md5: Text }
+
+// Returns one for each of these references that has that version.
+pub fn find_uploads(edit tx: Tx, names: [Text], version: Int) -> List<Upload> {
+  tx.all<Upload>("""
+    select name, version, md5 from {access.references()}
+    where name = any({names}) and version = {version}
+    """)
+}
+
+// Says whether they're all still stored. If so, a withdrawal of one waits for this transaction.
+// Call it before saving verdicts that were reached in an earlier one.
+pub fn hold(edit tx: Tx, uploads: [Upload]) -> Bool {
+  stored = Set.of(access.lock_versions(edit tx, uploads))
+  uploads.all(upload => stored.has(upload))
 }
 
 // Returns none if there's no such version. No proof sees what a statement returns, so this one's
