@@ -11,7 +11,7 @@ import ./drafts { Draft, Reading }
 import ./gff3
 import ./models { Checked, Refusal, Submission }
 import ./parameters
-import ./references { Version }
+import ./references { Upload, Version }
 import ./transcript { Exon }
 import ./verdict { Rejection, Status }
 
@@ -63,10 +63,14 @@ fn check_draft(edit tx: Tx, draft: Draft, version: Version) -> Candidate {
   Candidate { draft, checked }
 }
 
-fn check_all(edit tx: Tx, reading: Reading, version: Version) -> List<Candidate> {
+data CheckedFile { candidates: List<Candidate>, against: List<Upload> }
+
+fn check_all(edit tx: Tx, reading: Reading, version: Version) -> CheckedFile {
   candidates = reading.drafts.map(draft => check_draft(edit tx, draft, version))
   if reading.flawed is some(model) { fail refuse_at(model.line, "{model.flaw.words}") }
-  candidates
+
+  names = candidates.map(new => new.checked.reference)
+  CheckedFile { candidates, against: references.find_uploads(edit tx, names, version) }
 }
 
 // ## Comparing with what's saved
@@ -134,12 +138,14 @@ fn preview(member: Member, edit tx: Tx, candidates: [Candidate]) -> List<Outcome
   })
 }
 
-fn save_all(member: Member, edit tx: Tx, candidates: [Candidate]) -> List<Outcome> {
+// Returns none, and saves nothing, if an upload that they were checked against has been withdrawn.
+fn save_all(member: Member, edit tx: Tx, checked: CheckedFile) -> List<Outcome>? {
   // A project's imports take turns, so each one sees all that those before it saved.
   access.lock_project(edit tx, member)
+  if not references.hold(edit tx, checked.against) { return none }
 
-  var outcomes = preview(member, edit tx, candidates)
-  for i, new in candidates {
+  var outcomes = preview(member, edit tx, checked.candidates)
+  for i, new in checked.candidates {
     if outcomes[i].unchanged { continue }
     outcomes[i].id = models.save(member, edit tx, new.checked, new.draft.transcript)
   }
@@ -165,14 +171,17 @@ fn run(member: Member, request: Request, options: Options, file: [u8]) -> List<O
 
   reading = request.compute(() => Frozen.of(read_file(file)))
 
-  // A version never changes, so the verdicts still hold when they're saved.
-  candidates = db.snapshot(tx => check_all(edit tx, reading, options.version))
-  if options.dry_run is :yes {
-    return db.snapshot(tx => preview(member, edit tx, candidates))
-  }
+  // It only goes around again if the admin withdraws one of the file's references meanwhile.
+  loop {
+    checked = db.snapshot(tx => check_all(edit tx, reading, options.version))
+    if options.dry_run is :yes {
+      return db.snapshot(tx => preview(member, edit tx, checked.candidates))
+    }
 
-  // If these were serializable, large imports would conflict even in different projects.
-  db.read_committed(tx => save_all(member, edit tx, candidates))
+    // If these were serializable, large imports would conflict even in different projects.
+    saved = db.read_committed(tx => save_all(member, edit tx, checked))
+    if saved is some(outcomes) { return outcomes }
+  }
 }
 
 fn import_file(member: Member, request: Request, given: Later<Options>, file: http.Body) -> Report {

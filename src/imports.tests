@@ -10,8 +10,9 @@ import ./models { broken, intact }
 import ./people { joined }
 import ./projects { new_project, recruited }
 import ./rechecks { skip }
-import ./references { publish }
+import ./references { publish, send_withdrawal, unpublish }
 import ./search { genes_found }
+import ./sessions { signed_in }
 
 with scenarios
 
@@ -458,5 +459,46 @@ test "other requests don't wait for imports, however many there are" {
         expect Clock.now() - began_at < 1s
       })
     })
+  })
+}
+
+// ## Withdrawn versions
+
+test "a file is checked again if a reference is withdrawn or replaced before it's saved" {
+  with_references((ann, project) => {
+    publish("chr1", 2, intact)
+    publish("chr2", 2, "TTAGGGTctacTTCAT")
+    is_replaced = each(false, true)
+
+    // The second import has been checked, and waits for the first to be saved.
+    _ = stalled_import(ann, project, () => {
+      (late, _) = tasks.all(
+        () => send_file(ann, project, query: "version=2"),
+        () => {
+          wait(1s)
+          unpublish("chr1", 2)
+          if is_replaced { publish("chr1", 2, broken) }
+        },
+      )
+
+      if is_replaced {
+        expect each_model(late, "status") == ["rejected", "accepted"] and count_saved() == 5
+        expect ann.get("/models/{ids(late)[0]}").text_at("rejection.kind") == "early_stop"
+      } else {
+        expect late.status() == 400 and late.text_at("code") == "no_reference"
+        expect late.text_at("error").starts_with("Line 5:") and count_saved() == 3
+      }
+    })
+  })
+}
+
+test "a withdrawal waits for an import that's being saved, and is then refused" {
+  with_references((ann, project) => {
+    // No model on chr2 has been inserted yet.
+    reply = stalled_import(ann, project, () => {
+      expect send_withdrawal(signed_in("admin"), "chr2", 1).text_at("code") == "version_in_use"
+    })
+
+    expect counts(reply) == (3, 0, 0) and count_saved() == 3
   })
 }
