@@ -1,5 +1,5 @@
 import tasks
-import server/scenarios { Reply, TestClient, anonymous, becomes_true, wait }
+import server/scenarios { Reply, TestClient, anonymous, becomes_true, day, wait }
 import server/test_db
 import ./copies { on_second, start_second_copy }
 import ./gff3 { file_of }
@@ -352,6 +352,181 @@ test "of withdrawals that race on two copies, one succeeds, and neither copy has
     for client in [cy, on_second(cy)] {
       expect listed(client) == [("chr1", 1)]
       expect send_model(client, project, version: 2).text_at("code") == "no_reference"
+    }
+  })
+}
+
+// For this long, a submission waits when it has its verdict and comes to insert its row.
+fn stall_submissions(time: Duration) {
+  with db.Pool = db.new_pool(), db.Db = test_db.of_scene() {
+    _ = db.execute("""
+      create function stall() returns trigger language plpgsql
+      as 'begin perform pg_advisory_xact_lock(0); return new; end'
+      """)
+    _ = db.execute(
+      "create trigger stall before insert on model for each row execute function stall()"
+    )
+    db.transaction_no_retry(tx => {
+      _ = tx.execute_one<Text>("select pg_advisory_xact_lock(0)::text")
+      wait(time)
+    })
+  }
+}
+
+test "a slow submission never keeps its verdict on a file that's been withdrawn" {
+  with_project((cy, project) => {
+    is_replaced = each(false, true)
+    (_, late, _) = tasks.all(
+      () => stall_submissions(2s),
+      () => {
+        wait(500ms)
+        send_model(cy, project)
+      },
+      () => {
+        wait(1s)
+        unpublish("chr1", 1)
+        if is_replaced { publish("chr1", 1, broken) }
+      },
+    )
+
+    if is_replaced {
+      expect late.status() == 201 and late.text_at("status") == "rejected"
+    } else {
+      expect late.status() == 400 and late.text_at("code") == "no_reference"
+      expect genes_found(cy).is_empty()
+    }
+  })
+}
+
+// Returns whether `broken` took the place of chr1's first version.
+fn replace_first_version(admin: TestClient) -> Bool {
+  reply = send_withdrawal(admin, "chr1", 1)
+  if reply.status() == 204 {
+    expect upload(admin, "chr1", 1, broken).status() == 201
+    return true
+  }
+
+  expect reply.status() == 409 and reply.text_at("code") == "version_in_use"
+  false
+}
+
+test "whoever wins a race with a correction, each verdict is on the file that's left" {
+  set_time_limit(5m)
+  with_project((cy, project) => {
+    _ = start_second_copy()
+    admin = on_second(signed_in("admin"))
+    file = file_of(["chr1 . CDS 3 6 . + 0 ID=t1", "chr1 . CDS 11 15 . + 2 ID=t1"])
+    is_import = each(false, true)
+    (reply, is_replaced) = simulate(
+      only: [],
+      () => tasks.all(
+        () => if is_import { send_file(cy, project, file) } else { send_model(cy, project) },
+        () => replace_first_version(admin),
+      ),
+    )
+
+    statuses = test_db.rows("select status from model")
+    if reply.status() == 400 {
+      expect reply.text_at("code") == "no_reference" and is_replaced and statuses.is_empty()
+    } else {
+      expect reply.status() == if is_import { 200 } else { 201 }
+      expect statuses == [[some(if is_replaced { "rejected" } else { "accepted" })]]
+    }
+  })
+}
+
+// ## Against a plain list
+
+table File  | bases: Str | status: Str {
+  sound     | intact     | "accepted"
+  with_stop | broken     | "rejected"
+}
+
+type Number = Int where 1 <= it <= 3
+type Action = add(File) | withdraw | submit | night
+data Step { action: Action, chromosome: Chromosome, version: Number }
+type Steps = List<Step> where 15 <= it.size <= 25  // A sign-in lasts for 30 nights.
+
+// `recheck` has a version, and the file that it was that night.
+data Saved { id: Int, name: Text, version: Int, recheck: (Int, File)? = none }
+
+type Plain { files: Map<(Text, Int), File> = Map(), models: List<Saved> = [] }
+
+// Returns the status that a withdrawal should get.
+fn Plain.withdraw(edit self, name: Text, version: Int) -> Int {
+  if @models.any(model => model.name == name and model.version == version) { return 409 }
+  if @files.swap_remove((name, version)) is none { return 404 }
+  for edit model in @models {
+    if model.name == name and model.recheck?.0 == version { model.recheck = none }
+  }
+
+  204
+}
+
+fn Plain.pass_night(edit self) {
+  for edit model in @models {
+    for (name, version), file in @files {
+      if name == model.name and version > (model.recheck?.0 else model.version) {
+        model.recheck = (version, file)
+      }
+    }
+  }
+}
+
+fn Plain.expect_shown(self, client: TestClient) {
+  expect listed(client) == @files.keys().sorted()
+  for model in @models {
+    shown = client.get("/models/{model.id}")
+    expect some(shown.text_at("status")) == @files.get((model.name, model.version))?.status
+    expect shown.contains("recheck") == (model.recheck is not none)
+    if model.recheck is some((version, file)) {
+      expect shown.int_at("recheck.version") == version
+      expect shown.text_at("recheck.status") == file.status
+    }
+  }
+}
+
+test "through uploads, withdrawals and nights, each verdict is on a file that's stored" (
+  steps: Steps,
+) {
+  set_time_limit(5m)
+  with_server(() => {
+    admin = signed_in("admin")
+    project = new_project(admin)
+    var plain = Plain {}
+
+    // A run starts with a model that's behind, so that most nights have work to do.
+    opening = Chromosome.all.flat_map(chromosome => [
+      Step { action: :add(:sound), chromosome, version: 1 },
+      Step { action: :add(:with_stop), chromosome, version: 3 },
+    ]) + [Step { action: :submit, chromosome: :chr1, version: 1 }]
+
+    for step in opening + steps {
+      (name, version) = (step.chromosome.name, step.version)
+      exists = plain.files.has((name, version))
+      match step.action {
+        :add(file) => {
+          status = upload(admin, name, version, file.bases, "?older=true").status()
+          expect status == if exists { 409 } else { 201 }
+          if not exists { plain.files[(name, version)] = file }
+        }
+        :withdraw =>
+          expect send_withdrawal(admin, name, version).status() == plain.withdraw(name, version)
+        :submit => {
+          reply = send_model(admin, project, reference: name, version: version)
+          expect reply.status() == if exists { 201 } else { 400 }
+          if exists {
+            plain.models.push(Saved { id: reply.int_at("id"), name, version })
+          }
+        }
+        :night => {
+          skip(day)
+          wait(5s)
+          plain.pass_night()
+        }
+      }
+
+      plain.expect_shown(admin)
     }
   })
 }
