@@ -447,6 +447,15 @@ type Action = add(File) | withdraw | submit | night
 data Step { action: Action, chromosome: Chromosome, version: Number }
 type Steps = List<Step> where 15 <= it.size <= 25  // A sign-in lasts for 30 nights.
 
+// A run starts with a model that's been rechecked, so that there's a recheck to withdraw.
+const opening: List<Step> = [
+  Step { action: :add(:sound), chromosome: :chr1, version: 1 },
+  Step { action: :submit, chromosome: :chr1, version: 1 },
+  Step { action: :add(:with_stop), chromosome: :chr1, version: 3 },
+  Step { action: :add(:sound), chromosome: :chr2, version: 3 },
+  Step { action: :night, chromosome: :chr1, version: 1 },
+]
+
 // `recheck` has a version, and the file that it was that night.
 data Saved { id: Int, name: Text, version: Int, recheck: (Int, File)? = none }
 
@@ -494,12 +503,6 @@ test "through uploads, withdrawals and nights, each verdict is on a file that's 
     admin = signed_in("admin")
     project = new_project(admin)
     var plain = Plain {}
-
-    // A run starts with a model that's behind, so that most nights have work to do.
-    opening = Chromosome.all.flat_map(chromosome => [
-      Step { action: :add(:sound), chromosome, version: 1 },
-      Step { action: :add(:with_stop), chromosome, version: 3 },
-    ]) + [Step { action: :submit, chromosome: :chr1, version: 1 }]
 
     for step in opening + steps {
       (name, version) = (step.chromosome.name, step.version)
