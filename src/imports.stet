@@ -140,6 +140,10 @@ fn preview(member: Member, edit tx: Tx, candidates: [Candidate]) -> List<Outcome
 
 // Returns none, and saves nothing, if an upload that they were checked against has been withdrawn.
 fn save_all(member: Member, edit tx: Tx, checked: CheckedFile) -> List<Outcome>? {
+  claim before models.save(_, _, _, _) {
+    any references.hold(_, uploads) returned true { uploads == checked.against }
+  }
+
   // A project's imports take turns, so each one sees all that those before it saved.
   access.lock_project(edit tx, member)
   if not references.hold(edit tx, checked.against) { return none }

@@ -28,6 +28,9 @@ import ./sessions
 // The library knows a role by its number. Everyone else has 0.
 const admin_role = 1
 
+// Nothing else changes which versions there are.
+claim never uses access.editable_references except [references.add_version, references.withdraw]
+
 // No route can add a model without the claims on `check` and `save`.
 claim never uses access.own_models except [models.save]
 

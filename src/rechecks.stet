@@ -82,6 +82,10 @@ fn recheck(edit tx: Tx, behind: Behind, newest: Int) -> Rechecked {
 
 // The next batch's job is saved with this one's verdicts, so a crash loses neither.
 fn save_batch(reference: Text, edit tx: Tx, _: Text, batch: Batch) {
+  claim before db.Tx.execute(_, _) {
+    any references.hold(_, uploads) returned true { uploads == batch.against }
+  }
+
   // If its version has been withdrawn since, the batch is checked again.
   if not references.hold(edit tx, batch.against) { return Batches {}.add(edit tx, reference, "") }
 

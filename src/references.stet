@@ -28,6 +28,9 @@ const upload_limits = http.Options {
 const withdrawal_limits = http.Options { time_limit: 10m }
 
 pub fn add_routes(edit router: http.Router<Text>) {
+  // **Only the admin uploads or withdraws.**
+  claim before http.Router.adds(_, route, _) { route.entry is :staff or not route.writes }
+
   router.read("GET /references", list_versions)
   router.with(upload_limits, group => group.write("PUT /references/:name/:version", add_version))
   router.with(withdrawal_limits, group => {
@@ -134,6 +137,12 @@ pub fn find_uploads(edit tx: Tx, names: [Text], version: Int) -> List<Upload> {
 // Says whether they're all still stored. If so, a withdrawal of one waits for this transaction.
 // Call it before saving verdicts that were reached in an earlier one.
 pub fn hold(edit tx: Tx, uploads: [Upload]) -> Bool {
+  claim if succeeds and result {
+    any access.lock_versions(_, _) returned locked {
+      every upload in uploads { locked.has(upload) }
+    }
+  }
+
   stored = Set.of(access.lock_versions(edit tx, uploads))
   uploads.all(upload => stored.has(upload))
 }
