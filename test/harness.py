@@ -19,7 +19,7 @@ def call(method, path, body=None):
     request = urllib.request.Request(os.environ["URL"] + path, body, headers, method=method)
     try:
         with urllib.request.urlopen(request, timeout=300) as reply:
-            return reply.status, json.load(reply)
+            return reply.status, None if reply.status == 204 else json.load(reply)
     except urllib.error.HTTPError as refusal:
         return refusal.code, json.load(refusal)
 

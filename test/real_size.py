@@ -1,7 +1,8 @@
 #!/usr/bin/env python3
 """Runs the built server on a reference of the largest size. Random models, and the largest ones, get
 the verdicts that a plain version of the spec gives, as they arrive and when they're rechecked. The
-references have lower case and uncertain bases, and two copies of the server share the rechecks."""
+references have lower case and uncertain bases, and two copies of the server share the rechecks.
+Then the largest reference is withdrawn, and its rechecks go with it."""
 import hashlib
 import itertools
 import sys
@@ -102,3 +103,9 @@ with server(tonight), server(tonight, copy=1):
 
     rechecked = "/models?gene=Huge&recheck_status=accepted&limit=100"
     wait_until(lambda: len(succeed("GET", rechecked)["items"]) == 100)
+
+    assert call("DELETE", "/references/chr1/1")[1]["code"] == "version_in_use"
+    assert call("DELETE", "/references/chr1/2")[0] == 204
+    assert succeed("GET", "/references")["items"] == [stored]
+    assert succeed("GET", rechecked)["items"] == []
+    assert all(succeed("GET", f"/models/{model['id']}") == model for model in saved)
