@@ -44,10 +44,9 @@
   but exactly `true` counts as not given.
 - A model that's submitted against an older version is rechecked the next night too. If the server
   is down at 02:00, the rechecks start when it's back.
-- A withdrawal removes the rechecks against that version at once, and an earlier recheck doesn't come
-  back. Those models are rechecked the next night, if a version that's left is newer than their own.
-- If a version is withdrawn while an import or a recheck is checking against it, that starts again
-  with what's there now. If it's already saving, the withdrawal waits for it.
+- When a withdrawal removes a model's recheck, an earlier one doesn't come back.
+- If a version is withdrawn between a model's check and its save, the model is checked again with
+  what's there now. If it's already being saved, the withdrawal waits, for up to ten minutes.
 - A withdrawal ignores an `Idempotency-Key`, so one that's sent again takes away whatever has that
   number by then.
 - A role is held in one project. An annotator's search finds only their own models, and whoever

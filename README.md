@@ -53,6 +53,7 @@ but none is rechecked against it. A version that exists gets 409 `version_exists
 | `DELETE /sessions/current` | Signed in | Signs out |
 | `PUT /password` | Signed in | Takes the `old_password` and a new `password`, and returns a new `token` |
 | `PUT /references/:name/:version` | The admin | Adds a version, from one FASTA sequence |
+| `DELETE /references/:name/:version` | The admin | Withdraws a version that no model names |
 | `GET /references` | Signed in | Lists the versions, with their lengths and MD5s |
 | `POST /projects` | Signed in | Takes a `name`, and makes the caller its first curator |
 | `GET /projects` | Signed in | Lists the caller's projects |
@@ -77,6 +78,24 @@ so "CY" is cy, but "Ea" isn't Éa. Replies have the account's own spelling. A `g
 `transcript` has to match exactly, since `dl` and `Dl` are different genes.
 
 Lists, apart from that of sign-ins, come in pages of up to 100. Pass a page's `next` as `after`.
+
+## Correcting an upload
+If you mistyped a version or sent the wrong file, withdraw it, and upload the right one:
+
+    api -X DELETE $url/references/chr1/20
+    api -X PUT $url/references/chr1/2 --data-binary @chr1.fa
+
+The name has to match exactly, and the version needn't be the highest. After the 204, it isn't listed,
+no model can name it, and its number is free. The highest version that's left is the newest, so a
+correction below that needs `?older=true`. A version that isn't there gets 404.
+
+Rechecks against the withdrawn version go with it, which takes about 25 s for a million models. They're
+rechecked the next night, if there's a newer version than their own.
+
+**Do it before anyone uses the upload.** Once a model names a version, even a rejected model,
+withdrawing it gets 409 `version_in_use` and changes nothing. Otherwise another file could take its
+number, and the model's verdict would be about other bases. Then upload the right file under a higher
+number, and tell the annotators to name that one.
 
 ## Importing GFF3
     api "$url/projects/$project/imports?version=1&dry_run=true" --data-binary @genes.gff3
@@ -128,8 +147,7 @@ waits for them.
   the reference comes first, even if the frame breaks in an earlier exon.
 - **A model over uncertain bases may be accepted,** even if they're all N. A codon is a stop only if
   it would be one whichever bases those are.
-- **An upload can't be withdrawn.** To correct one, upload a higher version. The wrong one stays open
-  to submissions.
+- **A version that a model names can't be withdrawn,** so it stays open to submissions.
 - **No password is reset, and no account closed.** Give each project two curators, since nobody can
   change its members or search all of it once its only curator is locked out.
 - **A role that an invitee already has stays,** and goes to whoever uses their code. If a project has
@@ -152,6 +170,9 @@ waits for them.
   that it names. A model is only found unchanged if a saved one that was looked up has the same gene,
   version and exons. Gathering the exons, and looking up the right model, are only tested.
 - A dry run adds no model.
+- The routes that upload and withdraw require the admin's role. Knowing who has it is only tested.
+- An import or a recheck saves its verdicts only after finding that the uploads which it noted are
+  still stored. That it notes the right ones, and that they stay until it commits, are only tested.
 - Reading an upload keeps every letter that isn't on a header line, in order, as an upper-case IUPAC
   code. A line may end with LF, CR or both. Refusing a second sequence is only tested.
 
@@ -167,12 +188,13 @@ bases under the exons. They don't say that a request succeeds.
 - The bases that were fetched are from a row with the name and version that were asked for.
 
 **Checked by the database at each write:** a version of a reference is never updated, a model names
-a version that exists, an accepted model has no rejection, a project has a curator, and whoever is
-given a role has accepted their invitation.
+a version that exists, so that one can't be withdrawn, an accepted model has no rejection, a project
+has a curator, and whoever is given a role has accepted their invitation.
 
 **Checked as it's built:** only the routes that submit, import, show and search models call the
 functions that give access to a caller's models. One function adds them, and it only takes a model
-that has been checked. No statement changes a model's transcript, exons, version or status.
+that has been checked. No statement changes a model's transcript, exons, version or status. Only an
+upload and a withdrawal call the function that lets references be changed.
 
 **Only tested:**
 - Storing a reference and fetching its bases. Generated excerpts are compared with plain slices. A
@@ -180,6 +202,11 @@ that has been checked. No statement changes a model's transcript, exons, version
   models, with lower case and uncertain bases.
 - That an upload without `older=true` is stored only as the newest, even when uploads race on two
   copies.
+- That a withdrawal removes just its version and the rechecks against it, both or neither through
+  crashes, and that a refused one changes nothing. Generated uploads, withdrawals, submissions and
+  nights are compared with a plain list.
+- That no verdict on a withdrawn file is kept, even if a submission, an import or a recheck is under
+  way as it's withdrawn or replaced.
 - That valid uploads and submissions succeed, a rejection's wording, and showing a saved verdict.
 - Reading GFF3, an import's refusals and its reply. Generated files are compared with a plain
   version's models, and a script compares what's imported with the same models submitted alone.
@@ -187,7 +214,8 @@ that has been checked. No statement changes a model's transcript, exons, version
   is saved once, even at the same time on two copies. Requests don't wait for other people's imports,
   apart from more imports and changes to that project's members.
 - That a search finds all that it should, and that every route keeps projects apart. No reply
-  depends on what's in a model that the caller may not see, though ids show how many there are.
+  depends on what's in a model that the caller may not see, though ids show how many there are,
+  and a refused withdrawal tells the admin that some model names that version.
 - That a search or an import uses or refuses each parameter that has a value.
 - That a person's name finds the same account in each route as at sign-in.
 - That every model is rechecked against the newest version and has that verdict saved, even through
