@@ -165,20 +165,21 @@ waits for them.
   order fails only if there are none, if they're on both strands or if two overlap.
 - The row that a submission inserts has its gene, reference, version and exons, and the verdict on
   those exons against that version. A recheck's verdict is on its model's exons and reference.
-- A converted phase is right by our count just when it was right by GFF3's.
-- An import judges the exons that it gathered for a model as a submission does, against the version
-  that it names. A model is only found unchanged if a saved one that was looked up has the same gene,
-  version and exons. Gathering the exons, and looking up the right model, are only tested.
+- Converting a GFF3 phase keeps a right one right, and a wrong one wrong.
+- An import judges a model's exons as a submission does. Reading them from the file, using the
+  `version` that you gave, and saving each model with its own verdict are only tested.
+- An import calls a model unchanged only if a saved one has the same gene, version and exons. That
+  this is your latest for that reference and transcript is only tested.
 - A dry run adds no model.
 - The routes that upload and withdraw require the admin's role. Knowing who has it is only tested.
-- An import or a recheck saves its verdicts only after finding that the uploads which it noted are
-  still stored. That it notes the right ones, and that they stay until it commits, are only tested.
+- Before an import or a recheck saves verdicts, it confirms that a list of uploads is still stored.
+  That these are the ones it used, and that they stay until it has saved, are only tested.
 - Reading an upload keeps every letter that isn't on a header line, in order, as an upper-case IUPAC
   code. A line may end with LF, CR or both. Refusing a second sequence is only tested.
 
 No proof sees what Postgres does with a statement. So these take on trust that it stores what it's
-sent, and that one statement, in `references.fetch_excerpt`, returns the reference's length and the
-bases under the exons. They don't say that a request succeeds.
+sent, and returns the right rows. Above all, every verdict relies on `references.fetch_excerpt` for
+the reference's length and the bases under the exons. No proof says that a request succeeds.
 
 **Checked on every call:**
 - Each model that a search or `GET /models/:id` returns is in a project that the caller belongs to,
@@ -187,14 +188,17 @@ bases under the exons. They don't say that a request succeeds.
   that. Knowing who is calling, and reading their memberships, are only tested.
 - The bases that were fetched are from a row with the name and version that were asked for.
 
-**Checked by the database at each write:** a version of a reference is never updated, a model names
-a version that exists, so that one can't be withdrawn, an accepted model has no rejection, a project
-has a curator, and whoever is given a role has accepted their invitation.
+**Checked by the database at each write:** a version of a reference is never updated, a version that a
+model names can't be withdrawn, an accepted model has no rejection, a project has a curator, and
+whoever is given a role has accepted their invitation.
 
-**Checked as it's built:** only the routes that submit, import, show and search models call the
-functions that give access to a caller's models. One function adds them, and it only takes a model
-that has been checked. No statement changes a model's transcript, exons, version or status. Only an
-upload and a withdrawal call the function that lets references be changed.
+**Checked in the source,** by the compiler and `stet test`:
+- No statement changes a model's transcript, exons, version or status.
+- Only an upload and a withdrawal call the function that lets references be changed.
+- Only the code that submits, imports, shows and searches models reaches a caller's models, and it
+  can only add one that has been checked.
+- Only the code for rechecks, which a withdrawal also uses, reaches every project's models. That it
+  adds and deletes none is only tested.
 
 **Only tested:**
 - Storing a reference and fetching its bases. Generated excerpts are compared with plain slices. A
@@ -211,13 +215,17 @@ upload and a withdrawal call the function that lets references be changed.
 - Reading GFF3, an import's refusals and its reply. Generated files are compared with a plain
   version's models, and a script compares what's imported with the same models submitted alone.
 - That an import saves all of its models or none through crashes, and that a file which is sent twice
-  is saved once, even at the same time on two copies. Requests don't wait for other people's imports,
-  apart from more imports and changes to that project's members.
+  is saved once, even at the same time on two copies.
 - That a search finds all that it should, and that every route keeps projects apart. No reply
   depends on what's in a model that the caller may not see, though ids show how many there are,
   and a refused withdrawal tells the admin that some model names that version.
 - That a search or an import uses or refuses each parameter that has a value.
 - That a person's name finds the same account in each route as at sign-in.
 - That every model is rechecked against the newest version and has that verdict saved, even through
-  crashes, and with two copies of the server at work. Requests don't wait for slow rechecks.
-- That ended sign-ins and removed members are refused at once, on every copy.
+  crashes, and with two copies of the server at work.
+- That once a sign-in has been ended or a member removed, they're refused on every copy.
+- That most requests don't wait for rechecks or imports. An import may wait for other imports, and a
+  withdrawal waits for verdicts that are being saved on its version.
+
+**Constant imports can stop you from ending a sign-in or changing a project's members.** Both wait
+for the imports that they affect, and after 30 s they get 503 and change nothing (see REVIEWS.md).
