@@ -1,12 +1,5 @@
 # Notes
 
-## Open questions
-- **Should the admin be able to withdraw a version that a model names?** For now that gets 409
-  `version_in_use`, even if the model was rejected. The models have to stay and the number would be
-  free, so another file could take it, and their verdicts would be about other bases (rules 1 and 3).
-  So one submission keeps a mistaken upload on offer. The other way is to withdraw it and retire its
-  number for good.
-
 ## Rules that must always hold
 1. My model is never accepted if an exon's phase is wrong, if its coding length isn't a multiple of
    three, or if it has an in-frame stop before its last codon. A sound model is never rejected.
