@@ -161,6 +161,51 @@ test "the first model that's refused is named, whatever is wrong with the next" 
   })
 }
 
+// Two runs of a gene finder, each with its own g1.t1.
+const joined_runs: List<Text> = [
+  "chr1 . gene 1 6 . + . ID=g1;Name=Ppd1",
+  "chr1 . mRNA 1 6 . + . ID=g1.t1;Parent=g1",
+  "chr1 . CDS 1 6 . + 0 Parent=g1.t1",
+  "chr1 . gene 13 24 . + . ID=g1;Name=Vrn1",
+  "chr1 . mRNA 13 24 . + . ID=g1.t1;Parent=g1",
+  "chr1 . CDS 13 24 . + 0 Parent=g1.t1",
+]
+
+test "two transcripts with one ID are refused, and are two models once their IDs differ" {
+  with_references((ann, project) => {
+    publish("chr1", 2, "ATGAAACCCTAA".repeat(10))
+    (first, second) = (file_of(joined_runs[..3]), file_of(joined_runs[3..]))
+    for file in [first + second, first + second.replace("Vrn1", "Ppd1")] {
+      for query in ["version=2", "version=2&dry_run=true"] {
+        reply = send_file(ann, project, file, query)
+        expect_refused(reply, "Line 3: Its transcript's ID is used more than once.")
+      }
+    }
+
+    renamed = send_file(ann, project, first + second.replace("g1", "g2"), "version=2")
+    expect counts(renamed) == (2, 0, 0) and each_model(renamed, "gene") == ["Ppd1", "Vrn1"]
+  })
+}
+
+test "CDS lines may share an ID, and so may genes" {
+  with_references((ann, project) => {
+    publish("chr1", 2, "ATGAAACCCTAA".repeat(10))
+    file = file_of([
+      "chr1 . CDS 1 6 . + 0 ID=c;Name=dnaA",
+      "chr1 . CDS 13 24 . + 0 ID=c;Name=dnaA",
+      "chr1 . gene 25 36 . + . ID=g;Name=Rht1",
+      "chr1 . gene 49 60 . + . ID=g;Name=Other",
+      "chr1 . mRNA 25 36 . + . ID=t;Parent=g",
+      "chr1 . CDS 25 36 . + 0 Parent=t",
+    ])
+
+    reply = send_file(ann, project, file, "version=2")
+    expect counts(reply) == (2, 0, 0) and each_model(reply, "transcript") == ["c", "t"]
+    expect each_model(reply, "gene") == ["dnaA", "Rht1"]
+    expect ids(reply).map(id => ann.get("/models/{id}").int_at("exons.size")) == [2, 1]
+  })
+}
+
 test "a file with too many coding bases gets 413" {
   with_references((ann, project) => {
     lines = List.filled_by(21, i => "chr1 . CDS 1 1000000 . + 0 ID=t{i}")
