@@ -119,3 +119,13 @@ test "lines in any order make the models that the ticket describes" (samples: Li
 
   expect read(file) == expected
 }
+
+test "no model is made of more than one transcript line" (samples: List<Sample>) {
+  lines = List.filled_by(samples.size, i => samples[i].line(i + 1))
+  if not lines.any(line => line.contains(" CDS ")) { return }
+
+  for draft in read(file_of(lines)).drafts {
+    own_lines = lines.filter(line => line.split(';').has("ID={draft.transcript}"))
+    expect own_lines.count(line => not line.contains(" CDS ")) <= 1
+  }
+}
