@@ -22,6 +22,7 @@
 12. Only the admin can withdraw an upload.
 13. A withdrawal takes away that one version, and never another version or anyone's model. One that's
     refused changes nothing.
+14. Two transcript lines with one ID never become one model.
 
 ## Other rules
 - A rejected model is saved, and its submission gets 201. A revision is a new model, and nothing
@@ -57,6 +58,7 @@
   digits, from 1 to 2,000,000,000.
 - Column 1, `ID`, `Parent` and `Name` have to decode to UTF-8, on any line. Nothing else is decoded,
   so `Note=50%` is fine. A model whose gene, transcript or reference has a NUL is refused.
+- If a model's transcript has a reused ID, its refusal says that, whatever else is wrong with it.
 - Spaces before an attribute's tag are skipped. A line's first `ID` and `Name` count, and all of its
   parents, each once. An empty value is still a value, so a model that `Parent=` or `Name=` leaves
   with an empty transcript or gene is refused.

@@ -108,6 +108,8 @@ nothing, so new models have no `id`. Leave it out to save them.
   lines and comments are skipped, and `##FASTA` ends the reading.
 - **The `gene`** is found by following first parents from the transcript to the top. It's that
   feature's `Name`, or its ID if it has no `Name` or no line. Where lines share an ID, the first counts.
+- **A transcript's ID has to be its own.** If two or more lines that aren't CDS lines have it, as when
+  two runs' files are joined, the file is refused.
 - **Column 1 names the reference,** at the `version` that you give. Percent escapes are decoded there
   and in `ID`, `Parent` and `Name`.
 - **Phases are converted for you.** GFF3's 1 becomes our 2, and its 2 our 1, and a rejection's message
@@ -126,7 +128,7 @@ An import saves all of its new models or none. These refusals save nothing:
 |-|-|
 | 400, with a `field` | A missing or bad `version`, a `dry_run` other than `true` or `false`, or any other parameter |
 | 400 `bad_gff3`, "Line 7: …" | The first line with the wrong number of columns or a bad escape, or a CDS with bad coordinates, strand or phase, or with neither `Parent` nor `ID` |
-| The same, at a model's first CDS line | Failing that, the first model that a submission would refuse, that lies on two references, whose parents loop, or whose transcript isn't 1 to 200 characters. If its version doesn't exist, the code is `no_reference` |
+| The same, at a model's first CDS line | Failing that, the first model that a submission would refuse, that lies on two references, whose parents loop, or whose transcript's ID is used more than once or isn't 1 to 200 characters. If its version doesn't exist, the code is `no_reference` |
 | 400 `bad_gff3` | A file with no CDS |
 | 413 | A file over 20 MB, or with more than 5,000 models, 100,000 exons or 20 million coding bases |
 
@@ -138,6 +140,8 @@ waits for them.
   by `recheck_status` to find it.
 - **A phase isn't GFF3's.** It's the coding length before the exon, modulo three. In a submission,
   send 2 where GFF3 has 1, and 1 where it has 2. Only an import converts them.
+- **Where a file has only the CDS lines, a reused ID can't be noticed.** All that name one transcript
+  are one model, so make the IDs distinct before you join such files.
 - **A model needs no start codon or final stop,** so a partial gene can be accepted if it starts
   and ends with a whole codon.
 - **Every base of an exon is coding,** so leave out untranslated regions.
@@ -214,6 +218,7 @@ whoever is given a role has accepted their invitation.
 - That valid uploads and submissions succeed, a rejection's wording, and showing a saved verdict.
 - Reading GFF3, an import's refusals and its reply. Generated files are compared with a plain
   version's models, and a script compares what's imported with the same models submitted alone.
+- That two transcript lines with one ID never become one model, in generated files.
 - That an import saves all of its models or none through crashes, and that a file which is sent twice
   is saved once, even at the same time on two copies.
 - That a search finds all that it should, and that every route keeps projects apart. No reply

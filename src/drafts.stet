@@ -1,5 +1,5 @@
 // Gathering a GFF3 file's lines into drafts, which are models that haven't been checked yet.
-import ./gff3 { Attributes, Line }
+import ./gff3 { Line }
 import ./models { Exons, Gene, TranscriptId }
 import ./references { ReferenceName }
 import ./transcript { Exon }
@@ -18,6 +18,7 @@ pub data Draft {
 }
 
 pub table Flaw   | words: Literal {
+  reused_id      | "Its transcript's ID is used more than once."
   two_references | "A model's exons have to be on one reference."
   parents_loop   | "This model's parents form a loop."
   nul            | "A name can't have a NUL in it."
@@ -38,21 +39,28 @@ pub type BadFile = no_cds | too_large
 
 // ## Genes
 
-// `top` is the furthest ancestor that has a line, once that's known.
-data Feature { name: Text, parent: Text?, top: Size? = none }
+// `top` is the furthest ancestor that has a line, once that's known. `use_count` counts the lines
+// that have its ID, apart from CDS lines, since the pieces of one CDS share theirs.
+data Feature { name: Text, parent: Text?, top: Size? = none, use_count: Int = 0 }
 
 // Each ID's first line, and where that is in `features`.
 type Features { features: List<Feature> = [], places: Map<Text, Size> = Map() }
 
-fn Features.add(edit self, attributes: Attributes) {
-  id = attributes.id else return
-  if @places.has(id) { return }
+fn Features.add(edit self, line: Line) {
+  id = line.attributes.id else return
+  place = @places.get_or_insert(id, @features.size)
+  if place == @features.size {
+    @features.push(Feature {
+      name: line.attributes.name else id,
+      parent: line.attributes.parents.keys().first(),
+    })
+  }
 
-  @places[id] = @features.size
-  @features.push(Feature {
-    name: attributes.name else id,
-    parent: attributes.parents.keys().first(),
-  })
+  if line.exon is none { @features[place].use_count += 1 }
+}
+
+fn Features.is_reused(self, id: Str) -> Bool {
+  @places.get(id) is some(place) and @features[place].use_count > 1
 }
 
 // Each step up is remembered, so a long chain is only climbed once, however many models share it.
@@ -106,6 +114,9 @@ fn Coding.add(edit self, line: Line) {
 }
 
 fn make_draft(transcript: Str, cds: [Cds], places: [Size], edit features: Features) -> Draft {
+  // This comes first, since joining two transcripts may be the cause of any other flaw.
+  if features.is_reused(transcript) { fail Flaw.reused_id }
+
   reference = cds[places[0]].reference
   if places.any(place => cds[place].reference != reference) { fail Flaw.two_references }
 
@@ -126,7 +137,7 @@ fn make_draft(transcript: Str, cds: [Cds], places: [Size], edit features: Featur
 pub fn read(file: [u8]) -> Reading {
   var features = Features {}, coding = Coding {}
   gff3.each_line(file, line => {
-    features.add(line.attributes)
+    features.add(line)
     coding.add(line)
   })
 

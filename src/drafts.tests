@@ -30,6 +30,8 @@ test "a gene is at the top of the first parents, and the first line with an ID c
 test "the drafts stop at the first flawed model" {
   (longest, too_long) = ("é".repeat(200), "a".repeat(201))
   flawed: List<(List<Text>, Flaw)> = [
+    ([cds("Parent=t"), feature("ID=t"), cds("Parent=t", "chr2"), feature("ID=%74")], :reused_id),
+    ([cds("ID=c"), feature("ID=c"), feature("ID=c")], :reused_id),
     ([cds("ID=c"), cds("ID=c", "chr2")], :two_references),
     ([cds("ID=c;Parent=c")], :parents_loop),
     ([cds("Parent=t"), feature("ID=t;Parent=g"), feature("ID=g;Parent=g")], :parents_loop),
@@ -108,6 +110,11 @@ test "lines in any order make the models that the ticket describes" (samples: Li
   for id in order {
     lines =
       List.filled_by(samples.size, i => i + 1).filter(n => samples[n - 1].transcripts().has(id))
+    if samples.count(sample => sample.id == id and sample.transcripts().is_empty()) >= 2 {
+      expected.flawed = Flawed { line: lines[0], flaw: :reused_id }
+      break
+    }
+
     gene = plain_gene(samples, id) else {
       expected.flawed = Flawed { line: lines[0], flaw: :parents_loop }
       break

@@ -145,6 +145,7 @@ const refusable: List<(Text, Text, Text)> = [
   ("11 15", "6 15", "bad_gff3"),
   ("11 15", "11 1000007", "bad_gff3"),
   ("ID=", "Name=%00;ID=", "bad_gff3"),
+  ("0 ID=t", "0 ID=t\nchr1 . mRNA 3 15 . + . ID=t\nchr1 . mRNA 3 15 . + . ID=t", "bad_gff3"),
   ("chr1", "chr9", "no_reference"),
 ]
 
@@ -153,7 +154,7 @@ test "the first model that's refused is named, whatever is wrong with the next" 
     sound = "chr1 . CDS 11 15 . + 2 ID=t\nchr1 . CDS 3 6 . + 0 ID=t"
     for (from, to, code) in refusable {
       for (next_from, next_to, _) in refusable {
-        next = sound.replace("=t", "=u").replace(next_from, next_to)
+        next = sound.replace(next_from, next_to).replace("=t", "=u")
         file = file_of(["chr1 . CDS 3 5 . + 0 ID=fine", sound.replace(from, to), next])
         expect_refused(send_file(ann, project, file), "Line 2:", code)
       }
