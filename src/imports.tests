@@ -69,7 +69,7 @@ fn counts(reply: Reply) -> (Int, Int, Int) {
   (reply.int_at("accepted"), reply.int_at("rejected"), reply.int_at("unchanged"))
 }
 
-fn count_saved() -> Int { test_db.rows("select id from model").size }
+pub fn count_saved() -> Int { test_db.rows("select id from model").size }
 
 test "a file's models are saved in order, and are shown like any other" {
   with_references((ann, project) => {

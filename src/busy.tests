@@ -1,0 +1,46 @@
+// Taking access away while imports are running. The database is far away, so that a small file
+// takes as long as a large one would on a nearer database.
+import tasks
+import server/scenarios { Reply, set_peer, wait }
+import ./gff3 { file_of }
+import ./imports { count_saved, send_file, with_references }
+import ./projects { recruited }
+import ./sessions { is_signed_in, signed_in }
+
+with scenarios
+
+const models_per_file = 80
+
+fn long_file(name: Str) -> Text {
+  file_of(List.filled_by(models_per_file, i => "chr1 . CDS 3 5 . + 0 ID={name}.{i};Name={name}"))
+}
+
+fn move_database_away() { set_peer("sql", :slow(100ms)) }
+
+// By then a lone import has been checked, which takes a round trip for each model, and is saving.
+const when_saving = 9500ms
+
+fn answered_within(limit: Duration, send: fn() -> Reply) -> Int {
+  began_at = Clock.now()
+  reply = send()
+  expect Clock.now() - began_at < limit
+  reply.status()
+}
+
+test "a sign-in that's importing is ended within 10 s" {
+  with_references((ann, project) => {
+    (cy, lab) = (recruited(ann, project, "cy", :annotator), signed_in("cy"))
+    move_database_away()
+    (late, saved) = tasks.all(
+      () => send_file(lab, project, long_file("a")),
+      () => {
+        wait(each(1s, when_saving))
+        expect answered_within(10s, () => cy.delete("/sessions/others")) == 204
+        count_saved()
+      },
+    )
+
+    expect late.status() == if saved == 0 { 401 } else { 200 }
+    expect count_saved() == saved and not is_signed_in(lab) and is_signed_in(cy)
+  })
+}
