@@ -4,7 +4,7 @@ import tasks
 import server/scenarios { Reply, set_peer, wait }
 import ./gff3 { file_of }
 import ./imports { count_saved, send_file, with_references }
-import ./projects { recruited }
+import ./projects { give_role, recruited }
 import ./sessions { is_signed_in, signed_in }
 
 with scenarios
@@ -42,5 +42,41 @@ test "a sign-in that's importing is ended within 10 s" {
 
     expect late.status() == if saved == 0 { 401 } else { 200 }
     expect count_saved() == saved and not is_signed_in(lab) and is_signed_in(cy)
+  })
+}
+
+test "a member is removed within 10 s, whoever is importing" {
+  with_references((ann, project) => {
+    (cy, _) = (recruited(ann, project, "cy", :annotator), recruited(ann, project, "bo", :annotator))
+    leaver = each("cy", "bo")
+    move_database_away()
+    (late, saved) = tasks.all(
+      () => send_file(cy, project, long_file("a")),
+      () => {
+        wait(each(1s, when_saving))
+        expect answered_within(10s, () => ann.delete("{project}/members/{leaver}")) == 204
+        count_saved()
+      },
+    )
+
+    is_refused = leaver == "cy" and saved == 0
+    expect (late.status(), count_saved())
+      == if is_refused { (404, 0) } else { (200, models_per_file) }
+  })
+}
+
+test "an import goes on if its sender's role is changed" {
+  with_references((ann, project) => {
+    cy = recruited(ann, project, "cy", :annotator)
+    move_database_away()
+    (late, _) = tasks.all(
+      () => send_file(cy, project, long_file("a")),
+      () => {
+        wait(each(1s, when_saving))
+        expect answered_within(10s, () => give_role(ann, project, "cy", :curator)) == 204
+      },
+    )
+
+    expect late.status() == 200 and count_saved() == models_per_file
   })
 }
