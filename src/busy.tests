@@ -1,10 +1,12 @@
 // Taking access away while imports are running. The database is far away, so that a small file
 // takes as long as a large one would on a nearer database.
 import tasks
-import server/scenarios { Reply, set_peer, wait }
+import server/scenarios { Reply, TestClient, set_peer, wait }
 import ./gff3 { file_of }
-import ./imports { count_saved, send_file, with_references }
-import ./projects { give_role, recruited }
+import ./imports { count_saved, send_file, stalled_import, with_references }
+import ./models { send_model }
+import ./people { joined }
+import ./projects { give_role, member_names, new_project, recruited }
 import ./sessions { is_signed_in, signed_in }
 
 with scenarios
@@ -78,5 +80,34 @@ test "an import goes on if its sender's role is changed" {
     )
 
     expect late.status() == 200 and count_saved() == models_per_file
+  })
+}
+
+// Someone with a project of their own searches and submits, and each takes under a second.
+fn expect_served(outsider: TestClient, own_project: Str) {
+  expect answered_within(1s, () => outsider.get("/models")) == 200
+  expect answered_within(1s, () => send_model(outsider, own_project)) == 201
+}
+
+test "an outsider doesn't wait while 20 people are added during an import" {
+  with_references((ann, project) => {
+    (cy, di) = (recruited(ann, project, "cy", :annotator), joined("di"))
+    own_project = new_project(di, "Oats")
+    for i in 0..20 { _ = joined("student{i}") }
+    set_peer("sql", :slow(4ms))
+
+    reply = stalled_import(cy, project, () => {
+      _ = tasks.all(
+        () => tasks.map_index(20, i => {
+          expect give_role(ann, project, "student{i}", :annotator).status() == 204
+        }),
+        () => {
+          wait(200ms)
+          expect_served(di, own_project)
+        },
+      )
+    })
+
+    expect reply.status() == 200 and member_names(ann, project).size == 22
   })
 }

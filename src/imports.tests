@@ -425,7 +425,7 @@ fn stall_second_model(time: Duration) {
 fn three_models() -> Text { file_a() + file_of(["chr1 . CDS 3 5 . + 0 ID=t3"]) }
 
 // Returns the reply to an import of those that's held up partway, while `meanwhile` runs.
-fn stalled_import(member: TestClient, project: Str, meanwhile: concurrent fn()) -> Reply {
+pub fn stalled_import(member: TestClient, project: Str, meanwhile: concurrent fn()) -> Reply {
   (_, reply, _) = tasks.all(
     () => stall_second_model(5s),
     () => {
