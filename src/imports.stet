@@ -55,7 +55,7 @@ fn check_draft(edit tx: Tx, draft: Draft, version: Version) -> Candidate {
   }
 
   new = Submission { gene: draft.gene, reference: draft.reference, version, exons: draft.exons }
-  checked = models.check(edit tx, new) catch Refusal(refusal) {
+  checked = models.check(edit tx, new, draft.transcript) catch Refusal(refusal) {
     code: error.Sentence = if refusal is :no_reference { "no_reference" } else { "bad_gff3" }
     fail refuse_at(draft.lines[0], refusal.reason(), code)
   }
@@ -75,31 +75,53 @@ fn check_all(edit tx: Tx, reading: Reading, version: Version) -> CheckedFile {
 
 // ## Comparing with what's saved
 
-data Earlier is Row { id: Int, gene: Text, version: Int, exons: AsText<List<Exon>> }
+data Earlier is Row { place: Int, id: Int, gene: Text, version: Int, exons: AsText<List<Exon>> }
 
-fn find_latest(member: Member, edit tx: Tx, new: Candidate) -> Earlier? {
-  tx.one<Earlier>("""
-    select id, gene, version, exons from {access.own_earlier_models(member)}
-    where transcript = {new.draft.transcript} and reference = {new.checked.reference}
-    order by id desc limit 1
+// Returns the caller's latest model for each candidate's reference and transcript, with the
+// candidate's `place`. One with another number of exons is left out, so that no more are fetched
+// than the file has.
+fn find_latest(member: Member, edit tx: Tx, candidates: [Candidate]) -> List<Earlier> {
+  transcripts = candidates.map(new => new.draft.transcript)
+  names = candidates.map(new => new.checked.reference)
+  sizes = candidates.map(new => Int(new.checked.exons.size))
+  tx.all<Earlier>("""
+    select new.number - 1 as place, latest.*
+    from unnest({transcripts}::text[], {names}::text[], {sizes}::bigint[])
+      with ordinality as new (transcript, reference, size, number)
+    cross join lateral (
+      select id, gene, version, exons from {access.own_earlier_models(member)}
+      where model.transcript = new.transcript and model.reference = new.reference
+      order by id desc limit 1) latest
+    where jsonb_array_length(latest.exons) = new.size
     """)
 }
 
-// Returns the id of the saved model that stands for this one, if any does.
-pub fn find_unchanged(member: Member, edit tx: Tx, new: Candidate) -> Int? {
+// Returns, for each, the id of the saved model that stands for it, if any does.
+pub fn find_unchanged(member: Member, edit tx: Tx, candidates: [Candidate]) -> List<Int?> {
   // **No revision is dropped.** Only a model that's the same in every part stands for it.
-  claim if succeeds and result is some(id) {
-    any find_latest(_, _, _) returned some(saved) {
-      (saved.id, saved.gene, saved.version, saved.exons.value)
-        == (id, new.checked.gene, new.checked.verdict.version, new.checked.exons)
+  claim if succeeds {
+    any find_latest(_, _, _) returned found {
+      result.size == candidates.size and every i, new in candidates {
+        if result[i] is some(id) {
+          any saved in found {
+            (saved.place, saved.id, saved.gene, saved.version, saved.exons.value)
+              == (i, id, new.checked.gene, new.checked.verdict.version, new.checked.exons)
+          }
+        }
+      }
     }
   }
 
-  latest = try find_latest(member, edit tx, new)
-  is_same = latest.gene == new.checked.gene
-    and latest.version == new.checked.verdict.version
-    and latest.exons.value == new.checked.exons
-  if is_same { latest.id } else { none }
+  var ids: List<Int?> = List.filled(candidates.size, none)
+  for latest in find_latest(member, edit tx, candidates) {
+    new = candidates[latest.place].checked
+    is_same = latest.gene == new.gene
+      and latest.version == new.verdict.version
+      and latest.exons.value == new.exons
+    if is_same { ids[latest.place] = latest.id }
+  }
+
+  ids
 }
 
 // ## Saving and replying
@@ -124,8 +146,10 @@ fn line_of(draft: Draft, rejection: Rejection) -> Int {
 // Says what would become of each, so only those that are unchanged have an id. They have the same
 // exons on the same version as when they were saved, and so the same verdict.
 fn preview(member: Member, edit tx: Tx, candidates: [Candidate]) -> List<Outcome> {
-  candidates.map(new => {
-    (id, judged) = (find_unchanged(member, edit tx, new), new.checked.verdict)
+  ids = find_unchanged(member, edit tx, candidates)
+  List.filled_by(candidates.size, i => {
+    new = candidates[i]
+    (id, judged) = (ids[i], new.checked.verdict)
     Outcome {
       id,
       gene: new.draft.gene,
@@ -140,7 +164,7 @@ fn preview(member: Member, edit tx: Tx, candidates: [Candidate]) -> List<Outcome
 
 // Returns none, and saves nothing, if an upload that they were checked against has been withdrawn.
 fn save_all(member: Member, edit tx: Tx, checked: CheckedFile) -> List<Outcome>? {
-  claim before models.save(_, _, _, _) {
+  claim before models.save_all(_, _, _) {
     any references.hold(_, uploads) returned true { uploads == checked.against }
   }
 
@@ -149,10 +173,9 @@ fn save_all(member: Member, edit tx: Tx, checked: CheckedFile) -> List<Outcome>?
   if not references.hold(edit tx, checked.against) { return none }
 
   var outcomes = preview(member, edit tx, checked.candidates)
-  for i, new in checked.candidates {
-    if outcomes[i].unchanged { continue }
-    outcomes[i].id = models.save(member, edit tx, new.checked, new.draft.transcript)
-  }
+  places = List.filled_by(outcomes.size, i => i).filter(i => not outcomes[i].unchanged)
+  ids = models.save_all(member, edit tx, places.map(i => checked.candidates[i].checked))
+  for i, place in places { outcomes[place].id = ids[i] }
 
   outcomes
 }
@@ -171,7 +194,7 @@ fn is_parameter(name: Str) -> Bool { name is "version" | "dry_run" }
 
 fn run(member: Member, request: Request, options: Options, file: [u8]) -> List<Outcome> {
   // **Looking saves nothing.**
-  claim if options.dry_run is :yes { models.save never called }
+  claim if options.dry_run is :yes { models.save never called and models.save_all never called }
 
   reading = request.compute(() => Frozen.of(read_file(file)))
 

@@ -421,7 +421,7 @@ fn stall_second_model(time: Duration) {
   }
 }
 
-// The last insert is sent with the commit, so a third model keeps that from being sent early.
+// One model comes before t2, and one after.
 fn three_models() -> Text { file_a() + file_of(["chr1 . CDS 3 5 . + 0 ID=t3"]) }
 
 // Returns the reply to an import of those that's held up partway, while `meanwhile` runs.

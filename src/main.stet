@@ -32,7 +32,7 @@ const admin_role = 1
 claim never uses access.editable_references except [references.add_version, references.withdraw]
 
 // No route can add a model without the claims on `check` and `save`.
-claim never uses access.own_models except [models.save]
+claim never uses access.own_models except [models.save, models.save_all]
 
 // An import learns only which of the caller's own models its file repeats.
 claim never uses access.own_earlier_models except [imports.find_unchanged]

@@ -47,15 +47,17 @@ pub fn Refusal.reason(self) -> error.Sentence {
 // A model and its verdict. Only `check` makes one, and nothing else can be saved.
 pub type Checked {
   pub readonly gene: Text,
+  pub readonly transcript: Text?,
   pub readonly reference: Text,
   pub readonly exons: List<Exon>,
   pub readonly verdict: Verdict,
 }
 
-pub fn check(edit tx: Tx, new: Submission) -> Checked {
+pub fn check(edit tx: Tx, new: Submission, transcript: Text?) -> Checked {
   // **It's the same model, with the verdict on its exons against the version that it names.**
   claim if succeeds {
     result.gene == new.gene
+      and result.transcript == transcript
       and result.reference == new.reference
       and result.verdict.version == new.version
       and is_permutation(result.exons, new.exons)
@@ -78,6 +80,7 @@ pub fn check(edit tx: Tx, new: Submission) -> Checked {
 
   Checked {
     gene: new.gene,
+    transcript,
     reference: new.reference,
     exons: model.exons,
     verdict: verdict.judge(model, excerpt),
@@ -97,34 +100,54 @@ data NewModel is Row {
   rejection: AsText<Rejection>?,
 }
 
-// Returns the new model's id. A rejected model is saved too, so that curators can find it.
-pub fn save(member: Member, edit tx: Tx, model: Checked, transcript: Text?) -> Int {
-  // **The row is what was checked, with its verdict.**
-  claim before db.Tx.insert<access.Models, sql.OneOwner, NewModel>(_, _, row) {
-    row.annotator_id == member.account().id
-      and row.gene == model.gene
-      and row.transcript == transcript
-      and row.reference == model.reference
-      and row.version == model.verdict.version
-      and row.exons.value == model.exons
-      and row.status == model.verdict.status
-      and row.rejection?.value == model.verdict.rejection
-  }
+spec fn is_row_of(row: NewModel, member: Member, model: Checked) -> Bool {
+  row.annotator_id == member.account().id
+    and row.gene == model.gene
+    and row.transcript == model.transcript
+    and row.reference == model.reference
+    and row.version == model.verdict.version
+    and row.exons.value == model.exons
+    and row.status == model.verdict.status
+    and row.rejection?.value == model.verdict.rejection
+}
 
-  id = db_group.next_id(edit tx, "model (id)")
-  tx.insert(access.own_models(member), NewModel {
+fn new_row(id: Int, member: Member, model: Checked) -> NewModel {
+  NewModel {
     id,
     annotator_id: member.account().id,
     gene: model.gene,
-    transcript,
+    transcript: model.transcript,
     reference: model.reference,
     version: model.verdict.version,
     exons: AsText(model.exons),
     status: model.verdict.status,
     rejection: model.verdict.rejection.map(why => AsText(why)),
-  })
+  }
+}
 
+// Returns the new model's id. A rejected model is saved too, so that curators can find it.
+pub fn save(member: Member, edit tx: Tx, model: Checked) -> Int {
+  // **The row is what was checked, with its verdict.**
+  claim before db.Tx.insert<access.Models, sql.OneOwner, NewModel>(_, _, row) {
+    is_row_of(row, member, model)
+  }
+
+  id = db_group.next_id(edit tx, "model (id)")
+  tx.insert(access.own_models(member), new_row(id, member, model))
   id
+}
+
+// Like `save`, in a few round trips for thousands. Their ids are in ascending order.
+pub fn save_all(member: Member, edit tx: Tx, models: [Checked]) -> List<Int> {
+  // **Each row is what was checked, with its own verdict.**
+  claim before db.Tx.insert_all<access.Models, sql.OneOwner, NewModel>(_, _, items, _) {
+    items.size == models.size and every i, row in items { is_row_of(row, member, models[i]) }
+  }
+
+  ids = tx.execute_all<Int>("select nextval('model_id_seq') from generate_series(1, {models.size})")
+  rows = List.filled_by(models.size, i => new_row(ids[i], member, models[i]))
+  _ = tx.insert_all(access.own_models(member), rows)
+  ids
 }
 
 fn submit(member: Member, edit tx: Tx, new: Submission) -> http.Noted<db.NoNote, Int> {
@@ -156,12 +179,12 @@ fn submit(member: Member, edit tx: Tx, new: Submission) -> http.Noted<db.NoNote,
     }
   }
 
-  checked = check(edit tx, new) catch Refusal(refusal) {
+  checked = check(edit tx, new, transcript: none) catch Refusal(refusal) {
     code: error.Sentence = if refusal is :no_reference { "no_reference" } else { "" }
     fail error.bad_request(refusal.reason(), code)
   }
 
-  http.Noted { note: (), reply: save(member, edit tx, checked, transcript: none) }
+  http.Noted { note: (), reply: save(member, edit tx, checked) }
 }
 
 // All of a model but its exons.
