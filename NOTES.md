@@ -23,6 +23,8 @@
 13. A withdrawal takes away that one version, and never another version or anyone's model. One that's
     refused changes nothing.
 14. Two transcript lines with one ID never become one model.
+15. No import can keep me from ending a sign-in or changing my project's members. Each succeeds
+    within 10 s, and an import that it cuts off is saved whole before the reply or not at all.
 
 ## Other rules
 - A rejected model is saved, and its submission gets 201. A revision is a new model, and nothing
@@ -62,4 +64,7 @@
 - Spaces before an attribute's tag are skipped. A line's first `ID` and `Name` count, and all of its
   parents, each once. An empty value is still a value, so a model that `Parent=` or `Name=` leaves
   with an empty transcript or gene is refused.
+- An import that's cut off gets 401 if its sign-in was ended, and 404 if its sender was removed. One
+  whose sender only gets another role goes on.
+- One person's imports take turns to save, in no set order, even in different projects.
 - Each copy of the server runs four imports at once. Any more wait, and get 503 after five minutes.

@@ -36,11 +36,22 @@ pub Member is verbs.Caller<Text> {
   }
 }
 
-// Waits for the project's lock, which is held until the commit, and fails if they've left
-// meanwhile.
-pub fn lock_project(edit tx: Tx, member: Member) {
-  _ = Seats.admit_in(edit tx, member.me, member.project.id, lock: true)
+// Returns them with the role that they have now, or fails if they've left. A statement fails if its
+// `Member` has had a change of role, so call this in each transaction of a long request.
+pub fn admit_again(edit tx: Tx, member: Member) -> Member {
+  (project, _) = Seats.admit_in(edit tx, member.me, member.project.id, lock: false)
+  Member { project, me: member.me }
 }
+
+// Like `admit_again`, and a change to their membership then waits for the commit. It's an advisory
+// lock because those are granted in order, so whoever keeps saving can't hold off a change.
+pub fn hold_seat(edit tx: Tx, member: Member) -> Member {
+  key = seat_key(member.project, member.me.id)
+  tx.execute("select pg_advisory_xact_lock_shared(hashtextextended({key}, 0))")
+  admit_again(edit tx, member)
+}
+
+fn seat_key(project: owned.Tenant, who: Str) -> Text { "{who} in {project.id}" }
 
 pub check Curator { project: owned.Tenant }
 
@@ -88,7 +99,11 @@ pub fn memberships_among(edit tx: Tx, me: auth.Owner, projects: [Text]) -> List<
 
 pub fn seats(member: Member) -> sql.Rows<Seats> { Seats.readable(member.project) }
 
-pub fn editable_seats(curator: Curator) -> sql.Writable<Seats> { Seats.writable(curator.project) }
+// Waits for any transaction that holds this person's seat, and returns it to be changed or added.
+pub fn editable_seat(edit tx: Tx, curator: Curator, who: Str) -> sql.Writable<Seats> {
+  tx.execute("select pg_advisory_xact_lock(hashtextextended({seat_key(curator.project, who)}, 0))")
+  Seats.writable(curator.project).restrict_to("who = {who}")
+}
 
 // Every account's name. They aren't secret among colleagues, since a curator adds people by name.
 pub fn names() -> sql.Rows<MemberName> { members_sql.member_names() }

@@ -2,8 +2,10 @@
 import error
 import json { AsText, Json }
 import sql { Row }
+import tasks
 import server/db { Tx }
 import server/http { Later, Request }
+import server/row
 import server/slots
 import server/verbs { Verbs }
 import ./access { Member }
@@ -16,6 +18,9 @@ import ./transcript { Exon }
 import ./verdict { Rejection, Status }
 
 const limits = http.Options { max_body: 20_000_000, memory: 1 << 30, cpu: 5s, time_limit: 10m }
+
+// How long an import that can't be saved yet waits to try again.
+const pause = 50ms
 
 pub fn add_routes(edit router: http.Router<Text>) {
   router.with(limits, group => group.write("POST /projects/:project/imports", import_file))
@@ -163,13 +168,12 @@ fn preview(member: Member, edit tx: Tx, candidates: [Candidate]) -> List<Outcome
 }
 
 // Returns none, and saves nothing, if an upload that they were checked against has been withdrawn.
-fn save_all(member: Member, edit tx: Tx, checked: CheckedFile) -> List<Outcome>? {
+fn save_all(sender: Member, edit tx: Tx, checked: CheckedFile) -> List<Outcome>? {
   claim before models.save_all(_, _, _) {
     any references.hold(_, uploads) returned true { uploads == checked.against }
   }
 
-  // A project's imports take turns, so each one sees all that those before it saved.
-  access.lock_project(edit tx, member)
+  member = access.hold_seat(edit tx, sender)
   if not references.hold(edit tx, checked.against) { return none }
 
   var outcomes = preview(member, edit tx, checked.candidates)
@@ -178,6 +182,30 @@ fn save_all(member: Member, edit tx: Tx, checked: CheckedFile) -> List<Outcome>?
   for i, place in places { outcomes[place].id = ids[i] }
 
   outcomes
+}
+
+// One person's imports take turns to save, on all copies, so each sees what those before it saved.
+// The turn lasts until the commit.
+fn try_turn(edit tx: Tx, member: Member) -> Bool {
+  row.required(
+    tx.execute_one<Bool>(
+      "select pg_try_advisory_xact_lock(hashtextextended({member.account().id}, 0))"
+    )
+  )
+}
+
+// Ending a sign-in waits for each of that person's transactions that has begun. So an import waits
+// for its turn between transactions, and only the one that's saving is ever in the way.
+fn save_in_turn(member: Member, checked: CheckedFile) -> List<Outcome>? {
+  loop {
+    // If these were serializable, large imports would conflict even in different projects.
+    turn = db.read_committed(tx => {
+      if try_turn(edit tx, member) { some(save_all(member, edit tx, checked)) } else { none }
+    })
+
+    if turn is some(saved) { return saved }
+    _ = tasks.sleep(pause)
+  }
 }
 
 // A Bool would also take "1", "on" and "yes", and take an empty value for false.
@@ -202,12 +230,12 @@ fn run(member: Member, request: Request, options: Options, file: [u8]) -> List<O
   loop {
     checked = db.snapshot(tx => check_all(edit tx, reading, options.version))
     if options.dry_run is :yes {
-      return db.snapshot(tx => preview(member, edit tx, checked.candidates))
+      return db.snapshot(tx => {
+        preview(access.admit_again(edit tx, member), edit tx, checked.candidates)
+      })
     }
 
-    // If these were serializable, large imports would conflict even in different projects.
-    saved = db.read_committed(tx => save_all(member, edit tx, checked))
-    if saved is some(outcomes) { return outcomes }
+    if save_in_turn(member, checked) is some(outcomes) { return outcomes }
   }
 }
 

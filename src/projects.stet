@@ -71,8 +71,9 @@ fn find_appointee(_: Curator, take _key: CallKey, name: Str, new: NewRole) -> Ap
 
 // Here and below, the database refuses to leave a project without a curator.
 fn set_member(curator: Curator, edit tx: Tx, new: Appointment) {
+  seat = access.editable_seat(edit tx, curator, new.who)
   tx.execute("""
-    insert into {access.editable_seats(curator)} (who, role) values ({new.who}, {new.role})
+    insert into {seat} (who, role) values ({new.who}, {new.role})
     on conflict (tenant, who) do update set role = excluded.role
     """)
 }
@@ -80,5 +81,6 @@ fn set_member(curator: Curator, edit tx: Tx, new: Appointment) {
 fn find_leaver(_: Curator, take _key: CallKey, name: Str) -> Text { find_account(name).id }
 
 fn remove_member(curator: Curator, edit tx: Tx, who: Text) {
-  tx.must_change("delete from {access.editable_seats(curator)} where who = {who}")
+  seat = access.editable_seat(edit tx, curator, who)
+  tx.must_change("delete from {seat} where who = {who}")
 }
