@@ -120,15 +120,19 @@ pub fn editable_references(_: Staff<Text>) -> sql.Writable<References, sql.Every
   References.rows()
 }
 
+// What to do about a version that's being withdrawn.
+pub type IfBusy = wait | skip
+
 // Returns what's now stored under these names and numbers, which can't be withdrawn until the
 // commit. The statement is here because a lock needs rows that could be written.
-pub fn lock_versions(edit tx: Tx, wanted: [Upload]) -> List<Upload> {
+pub fn lock_versions(edit tx: Tx, wanted: [Upload], if_busy: IfBusy) -> List<Upload> {
   (names, versions) = (wanted.map(upload => upload.name), wanted.map(upload => upload.version))
-  tx.all<Upload>("""
-    select name, version, md5 from {References.rows()}
-    where (name, version) in (select * from unnest({names}::text[], {versions}::bigint[]))
-    for key share
-    """)
+  rows = References.rows()
+    .where("(name, version) in (select * from unnest({names}::text[], {versions}::bigint[]))")
+  match if_busy {
+    :wait => tx.all<Upload>("select name, version, md5 from {rows} for key share")
+    :skip => tx.all<Upload>("select name, version, md5 from {rows} for key share skip locked")
+  }
 }
 
 // ## Models

@@ -167,14 +167,17 @@ fn preview(member: Member, edit tx: Tx, candidates: [Candidate]) -> List<Outcome
   })
 }
 
-// Returns none, and saves nothing, if an upload that they were checked against has been withdrawn.
+// Returns none, and saves nothing, if an upload that they were checked against is no longer on
+// offer.
 fn save_all(sender: Member, edit tx: Tx, checked: CheckedFile) -> List<Outcome>? {
   claim before models.save_all(_, _, _) {
-    any references.hold(_, uploads) returned true { uploads == checked.against }
+    any references.hold(_, uploads, _) returned true { uploads == checked.against }
   }
 
   member = access.hold_seat(edit tx, sender)
-  if not references.hold(edit tx, checked.against) { return none }
+
+  // A withdrawal can take minutes, which is too long to hold their sign-in and their seat.
+  if not references.hold(edit tx, checked.against, :skip) { return none }
 
   var outcomes = preview(member, edit tx, checked.candidates)
   places = List.filled_by(outcomes.size, i => i).filter(i => not outcomes[i].unchanged)
@@ -236,6 +239,7 @@ fn run(member: Member, request: Request, options: Options, file: [u8]) -> List<O
     }
 
     if save_in_turn(member, checked) is some(outcomes) { return outcomes }
+    _ = tasks.sleep(pause)
   }
 }
 

@@ -83,11 +83,13 @@ fn recheck(edit tx: Tx, behind: Behind, newest: Int) -> Rechecked {
 // The next batch's job is saved with this one's verdicts, so a crash loses neither.
 fn save_batch(reference: Text, edit tx: Tx, _: Text, batch: Batch) {
   claim before db.Tx.execute(_, _) {
-    any references.hold(_, uploads) returned true { uploads == batch.against }
+    any references.hold(_, uploads, _) returned true { uploads == batch.against }
   }
 
   // If its version has been withdrawn since, the batch is checked again.
-  if not references.hold(edit tx, batch.against) { return Batches {}.add(edit tx, reference, "") }
+  if not references.hold(edit tx, batch.against, :wait) {
+    return Batches {}.add(edit tx, reference, "")
+  }
 
   for done in batch.models {
     tx.execute("""

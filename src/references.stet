@@ -8,7 +8,7 @@ import server/http { Created, Request, SignedIn, Staff }
 import server/owned
 import server/row
 import server/verbs { Verbs }
-import ./access
+import ./access { IfBusy }
 import ./dna
 import ./rechecks
 import ./splice { Excerpt }
@@ -135,15 +135,16 @@ pub fn find_uploads(edit tx: Tx, names: [Text], version: Int) -> List<Upload> {
 }
 
 // Says whether they're all still stored. If so, a withdrawal of one waits for this transaction.
-// Call it before saving verdicts that were reached in an earlier one.
-pub fn hold(edit tx: Tx, uploads: [Upload]) -> Bool {
+// Call it before saving verdicts that were reached in an earlier one. With `:skip`, one that's
+// being withdrawn counts as gone.
+pub fn hold(edit tx: Tx, uploads: [Upload], if_busy: IfBusy) -> Bool {
   claim if succeeds and result {
-    any access.lock_versions(_, _) returned locked {
+    any access.lock_versions(_, _, _) returned locked {
       every upload in uploads { locked.has(upload) }
     }
   }
 
-  stored = Set.of(access.lock_versions(edit tx, uploads))
+  stored = Set.of(access.lock_versions(edit tx, uploads, if_busy))
   uploads.all(upload => stored.has(upload))
 }
 
