@@ -67,4 +67,6 @@
 - An import that's cut off gets 401 if its sign-in was ended, and 404 if its sender was removed. One
   whose sender only gets another role goes on.
 - One person's imports take turns to save, in no set order, even in different projects.
+- On each copy, a project's members are changed one at a time. The rest wait, and get 503 after five
+  minutes.
 - Each copy of the server runs four imports at once. Any more wait, and get 503 after five minutes.

@@ -89,6 +89,7 @@ fn main() {
         request => members_sql.identify_caller(request, accounts),
         http.json_errors,
         router => add_routes(edit router, local),
+        order: projects.MemberChangesInTurn { max_body: http_config.max_body },
       )
     }
   })

@@ -9,6 +9,7 @@ import server/members_sql
 import server/owned
 import server/row
 import server/row_ids { Id }
+import server/slots
 import server/verbs { Verbs }
 import ./access { Curator, Member, Projects, Role }
 
@@ -17,9 +18,35 @@ pub fn add_routes(edit router: http.Router<Text>) {
   router.query("GET /projects", list_projects)
   router.query("GET /projects/:project/members", list_members)
 
-  // The library finds an account outside a transaction. None is ever renamed or removed.
-  router.change_after("PUT /projects/:project/members/:name", find_appointee, set_member)
-  router.change_after("DELETE /projects/:project/members/:name", find_leaver, remove_member)
+  // With a time limit, those that are waiting their turn don't take other requests' places.
+  router.with(http.Options { time_limit: 10m }, group => {
+    // The library finds an account outside a transaction. None is ever renamed or removed.
+    group.change_after("PUT /projects/:project/members/:name", find_appointee, set_member)
+    group.change_after("DELETE /projects/:project/members/:name", find_leaver, remove_member)
+  })
+}
+
+// Changes to a project's members wait for its lock, and each holds one of this copy's 16
+// connections as it does. So they go one at a time. A handler can't see to that, since a `Curator`
+// takes the lock before the handler runs.
+pub data MemberChangesInTurn { max_body: Size }
+
+pub MemberChangesInTurn is http.Order<Text> {
+  fn answer(self, edit arrived: http.Arrived<Text>, steps: http.OrderSteps<Text>) -> http.Response {
+    arrived.require_path()
+    route = arrived.require_route()
+    if arrived.pattern(route) != "/projects/:project/members/:name" {
+      return arrived.run(steps, route)
+    }
+
+    // Neither a stranger nor a slow body may hold the turn.
+    arrived.require_caller()
+    arrived.read_body(steps, @max_body)
+
+    key = "members of {arrived.values(route)[0].1}"
+    slots.run_when_free(key, () => 1, 5m, () => arrived.run(steps, route))
+      else fail error.unavailable("too many changes to these members are waiting")
+  }
 }
 
 type ProjectName = Text where 1 <= it.char_count() <= 200
