@@ -192,13 +192,27 @@ def adding_members():
             assert len(send(ann, "GET", f"{project}/members")[1]["items"]) == 22
 
 
+def stale_statistics():
+    """Each import is on new connections, which have no plans yet, to a project that looks empty."""
+    with copies(1):
+        assert import_new(cy, new_project(cy), LARGE) == 200
+        project = new_project(cy)
+    subprocess.check_output(["psql", NEAR, "-c", "analyze model"])
+    for number in range(5):
+        with copies(1):
+            file = LARGE.replace("@", str(number))
+            expect_within(10, 200, cy, "POST", f"{project}/imports?version=1", file)
+
+
 distant = run_proxy()
 with copies(1):
     admin = sign_in("admin")
     assert send(admin, "PUT", "/references/big/1", "GCC" * 9_000_000)[0] == 201
     ann, cy, di, *_ = map(join, ["ann", "cy", "di"] + [f"student{i}" for i in range(20)])
 
-for case in ending_a_sign_in, removing_an_importer, one_distant_import, adding_members:
+# A search that finds little reads every model, so it's timed before the others have saved theirs.
+cases = adding_members, stale_statistics, ending_a_sign_in, removing_an_importer, one_distant_import
+for case in cases:
     if case.__name__ in sys.argv or not sys.argv[1:]:
         print(case.__name__, flush=True)
         case()

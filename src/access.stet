@@ -152,8 +152,11 @@ pub fn own_models(member: Member) -> sql.Writable<Models> {
   Models.writable(member.project).restrict_to("annotator_id = {member.me.id}")
 }
 
+// The project is in a subquery so that Postgres doesn't plan for that one. If its statistics were
+// older than the project, it would take it for empty, and read all of it for each transcript.
 pub fn own_earlier_models(member: Member) -> sql.Rows<Models> {
-  Models.readable(member.project).where("annotator_id = {member.me.id}")
+  Models.readable_in(Seats.tenants_of(member.me))
+    .where("project = (select {member.project.id}::text) and annotator_id = {member.me.id}")
 }
 
 pub fn Member.account(self) -> auth.Owner { @me }
