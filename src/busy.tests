@@ -11,6 +11,7 @@ import ./imports { count_saved, send_file, stalled_import, with_references }
 import ./models { send_model }
 import ./people { joined }
 import ./projects { give_role, member_names, new_project, recruited }
+import ./references { stall_submissions }
 import ./sessions { is_signed_in, signed_in }
 import ./rechecks
 
@@ -243,5 +244,24 @@ test "an outsider doesn't wait, however many changes to members are sent, and to
     })
 
     expect reply.status() == 200 and count_saved() == 9
+  })
+}
+
+test "a submission that's under way isn't saved after its sender is removed" {
+  with_references((ann, project) => {
+    cy = recruited(ann, project, "cy", :annotator)
+    (_, late, _) = tasks.all(
+      () => stall_submissions(2s),
+      () => {
+        wait(500ms)
+        send_model(cy, project)
+      },
+      () => {
+        wait(1s)
+        expect answered_within(500ms, () => ann.delete("{project}/members/cy")) == 204
+      },
+    )
+
+    expect late.status() == 404 and count_saved() == 0
   })
 }

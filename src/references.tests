@@ -357,7 +357,7 @@ test "of withdrawals that race on two copies, one succeeds, and neither copy has
 }
 
 // For this long, a submission waits when it has its verdict and comes to insert its row.
-fn stall_submissions(time: Duration) {
+pub fn stall_submissions(time: Duration) {
   with db.Pool = db.new_pool(), db.Db = test_db.of_scene() {
     _ = db.execute("""
       create function stall() returns trigger language plpgsql
