@@ -132,6 +132,9 @@ pub fn save(member: Member, edit tx: Tx, model: Checked) -> Int {
     is_row_of(row, member, model)
   }
 
+  // **A removal can't come between this and the commit.**
+  claim if succeeds { access.hold_seat(_, member) returned _ }
+
   id = db_group.next_id(edit tx, "model (id)")
   tx.insert(access.own_models(member), new_row(id, member, model))
   id
@@ -143,6 +146,9 @@ pub fn save_all(member: Member, edit tx: Tx, models: [Checked]) -> List<Int> {
   claim before db.Tx.insert_all<access.Models, sql.OneOwner, NewModel>(_, _, items, _) {
     items.size == models.size and every i, row in items { is_row_of(row, member, models[i]) }
   }
+
+  // **A removal can't come between this and the commit.**
+  claim if succeeds { access.hold_seat(_, member) returned _ }
 
   ids = tx.execute_all<Int>("select nextval('model_id_seq') from generate_series(1, {models.size})")
   rows = List.filled_by(models.size, i => new_row(ids[i], member, models[i]))
