@@ -48,7 +48,11 @@ pub fn admit_again(edit tx: Tx, member: Member) -> Member {
 pub fn hold_seat(edit tx: Tx, member: Member) -> Member {
   key = seat_key(member.project, member.me.id)
   tx.execute("select pg_advisory_xact_lock_shared(hashtextextended({key}, 0))")
-  admit_again(edit tx, member)
+  held = admit_again(edit tx, member)
+
+  // A serializable transaction reads the seat as it once was. If that has changed, this reruns it.
+  tx.execute("select from {Seats.writable(held.project)} where who = {held.me.id} for share")
+  held
 }
 
 fn seat_key(project: owned.Tenant, who: Str) -> Text { "{who} in {project.id}" }

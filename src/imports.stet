@@ -169,14 +169,12 @@ fn preview(member: Member, edit tx: Tx, candidates: [Candidate]) -> List<Outcome
 
 // Returns none, and saves nothing, if an upload that they were checked against is no longer on
 // offer.
-fn save_all(sender: Member, edit tx: Tx, checked: CheckedFile) -> List<Outcome>? {
+fn save_all(member: Member, edit tx: Tx, checked: CheckedFile) -> List<Outcome>? {
   claim before models.save_all(_, _, _) {
     any references.hold(_, uploads, _) returned true { uploads == checked.against }
   }
 
-  member = access.hold_seat(edit tx, sender)
-
-  // A withdrawal can take minutes, which is too long to hold their sign-in and their seat.
+  // A withdrawal can take minutes, which is too long to hold their sign-in.
   if not references.hold(edit tx, checked.against, :skip) { return none }
 
   var outcomes = preview(member, edit tx, checked.candidates)

@@ -137,6 +137,9 @@ pub fn save(member: Member, edit tx: Tx, model: Checked) -> Int {
 
   id = db_group.next_id(edit tx, "model (id)")
   tx.insert(access.own_models(member), new_row(id, member, model))
+
+  // This comes last, since the insert may have to wait for a withdrawal.
+  _ = access.hold_seat(edit tx, member)
   id
 }
 
@@ -152,7 +155,8 @@ pub fn save_all(member: Member, edit tx: Tx, models: [Checked]) -> List<Int> {
 
   ids = tx.execute_all<Int>("select nextval('model_id_seq') from generate_series(1, {models.size})")
   rows = List.filled_by(models.size, i => new_row(ids[i], member, models[i]))
-  _ = tx.insert_all(access.own_models(member), rows)
+  held = access.hold_seat(edit tx, member)
+  _ = tx.insert_all(access.own_models(held), rows)
   ids
 }
 
