@@ -1,7 +1,9 @@
 import tasks
-import server/scenarios { Reply, TestClient, anonymous, as_user, kill, start }
+import server/scenarios { Call, Reply, TestClient, anonymous, as_user, kill, start, wait }
+import ./imports { file_a, send_file, stalled_import, with_references }
 import ./main { with_server }
 import ./people { joined }
+import ./projects { new_project }
 
 with scenarios
 
@@ -60,5 +62,55 @@ test "when two sign-ins end each other at once, just one is left" {
 
     expect statuses.sorted() == [204, 401]
     for i, client in clients { expect is_signed_in(client) == (statuses[i] == 204) }
+  })
+}
+
+// ## Requests that began before their sign-in ended
+
+// Returns the reply to a call whose body is still arriving when `meanwhile` has run.
+fn held_back(call: Call, meanwhile: concurrent fn()) -> Reply {
+  (reply, _) = tasks.all(
+    () => Call { ..call, send_duration: 2s }.send(),
+    () => {
+      wait(200ms)
+      meanwhile()
+    },
+  )
+
+  reply
+}
+
+test "a search or a dry run that holds back its body is refused once its sign-in has ended" {
+  with_references((ann, project) => {
+    lab = signed_in("ann")
+    search = lab.new_request("GET", "/models", "\{}")
+    dry_run = lab.new_request("POST", "{project}/imports?version=1&dry_run=true", file_a(), :text)
+    reply = held_back(each(search, dry_run), () => {
+      expect ann.delete("/sessions/others").status() == 204
+      expect send_file(ann, project).status() == 200
+    })
+
+    expect reply.status() == 401
+  })
+}
+
+test "a dry run that's waiting its turn is refused once its sign-in has ended" {
+  with_references((ann, project) => {
+    (lab, di) = (signed_in("ann"), joined("di"))
+    own_project = new_project(di, "Oats")
+    _ = stalled_import(di, own_project, () => {
+      _ = tasks.all(
+        () => tasks.map_index(11, _ => { expect send_file(di, own_project).status() == 200 }),
+        () => {
+          wait(500ms)
+          expect send_file(lab, project, query: "version=1&dry_run=true").status() == 401
+        },
+        () => {
+          wait(1s)
+          expect ann.delete("/sessions/others").status() == 204
+          expect send_file(ann, project).status() == 200
+        },
+      )
+    })
   })
 }
