@@ -1,9 +1,11 @@
 import tasks
-import server/scenarios { Call, Reply, TestClient, anonymous, as_user, kill, start, wait }
+import server/scenarios {
+  Call, Reply, TestClient, anonymous, as_user, kill, served_routes, start, wait,
+}
 import ./imports { file_a, send_file, stalled_import, with_references }
 import ./main { with_server }
 import ./people { joined }
-import ./projects { new_project }
+import ./projects { give_role, new_project }
 
 with scenarios
 
@@ -112,5 +114,71 @@ test "a dry run that's waiting its turn is refused once its sign-in has ended" {
         },
       )
     })
+  })
+}
+
+// These need no sign-in, apart from the last, whose reply is always the same.
+const routes_that_show_nothing: List<Text> = [
+  "GET /healthz",
+  "POST /sessions",
+  "POST /invitations/accept",
+  "DELETE /sessions/current",
+]
+
+// Returns a body that the route would take.
+table body_for(route: Str) -> Str {
+  "PUT /password"                         => `{"old_password":"password of admin","password":"a better secret"}`
+  "PUT /references/:name/:version"        => "ACGT"
+  "PUT /projects/:project/members/:name"  => `{"role":"curator"}`
+  "POST /projects/:project/imports"       => "chr1\t.\tCDS\t3\t5\t.\t+\t0\tID=c"
+  "POST /projects/:project/models"        => `{"gene":"g","reference":"chr1","version":1,"exons":[]}`
+  "POST /projects" or "POST /invitations" => `{"name":"new"}`
+  else                                    => `{}`
+}
+
+// It finds each route by itself, including any that's added later. A refusal can show something
+// too, such as whether a model or a version is there yet, so it also asks for what isn't.
+test "every route refuses a request that began before its sign-in ended" {
+  with_references((ann, project) => {
+    expect give_role(ann, project, "admin", :curator).status() == 204
+    expect send_file(ann, project).status() == 200
+    (lab, laptop) = (signed_in("admin"), signed_in("admin"))
+    (number, name) = each(("1", "ann"), ("9", "nobody"))
+
+    var calls = List<Call>()
+    for (method, pattern) in served_routes() {
+      route = "{method} {pattern}"
+      if routes_that_show_nothing.has(route) { continue }
+
+      path = pattern
+        .replace("/projects/:project", project)
+        .replace(":name", name)
+        .replace(":id", number)
+        .replace(":version", number)
+      queries: List<Text> = if path.ends_with("/imports") {
+        ["?version={number}", "?version={number}&dry_run=true"]
+      } else {
+        [""]
+      }
+
+      for query in queries {
+        calls.push(lab.new_request(method, path + query, body_for(route)))
+      }
+    }
+
+    (replies, _) = tasks.all(
+      () => tasks.map_index(calls.size, i => held_back(calls[i], () => {})),
+      () => {
+        wait(200ms)
+        expect laptop.delete("/sessions/others").status() == 204
+      },
+    )
+
+    var answered = List<Text>()
+    for i, call in calls {
+      if replies[i].status() != 401 { answered.push("{call.method} {call.path}") }
+    }
+
+    expect calls.size >= 17 and answered == []
   })
 }
