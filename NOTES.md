@@ -25,7 +25,8 @@
 14. Two transcript lines with one ID never become one model.
 15. No import can keep me from ending a sign-in or changing my project's members. Each succeeds
     within 10 s, and an import that it cuts off is saved whole before the reply or not at all.
-16. Once a sign-in has been ended or a member removed, nothing more of theirs is saved, on any copy.
+16. Once a sign-in has been ended or a member removed, nothing more of theirs is saved, and they see
+    nothing newer, on any copy, however early their request began.
 
 ## Other rules
 - A rejected model is saved, and its submission gets 201. A revision is a new model, and nothing

@@ -10,3 +10,8 @@ limits src/main.stet
   only src/access may use server/tables
   only src/rechecks may use src/access.models_for_recheck
   nobody may use db.unchecked
+
+  // A route reads through sessions.snapshot, which shows nothing to a sign-in that has ended. The
+  // library takes its own, to admit a caller and for a submission's reply.
+  only src/sessions, src/rechecks, src/models, deps/server may use db.snapshot
+  nobody may use verbs.Verbs.query, db.one, db.all, db.find, db.page

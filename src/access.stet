@@ -26,13 +26,13 @@ pub type Seats = tables.Seats<Seat>
 
 data InProject { project: Text }
 
-pub check Member { project: owned.Tenant, me: auth.Owner }
+pub check Member { project: owned.Tenant, me: auth.Owner, pub readonly caller: SignedIn<Text> }
 
 pub Member is verbs.Caller<Text> {
   checks = ["member"]
   fn admit(take by: SignedIn<Text>, given: InProject, edit tx: Tx) -> Member {
     (project, _) = Seats.admit_in(edit tx, by.owner(), given.project)
-    Member { project, me: by.owner() }
+    Member { project, me: by.owner(), caller: by }
   }
 }
 
@@ -40,7 +40,7 @@ pub Member is verbs.Caller<Text> {
 // `Member` has had a change of role, so call this in each transaction of a long request.
 pub fn admit_again(edit tx: Tx, member: Member) -> Member {
   (project, _) = Seats.admit_in(edit tx, member.me, member.project.id, lock: false)
-  Member { project, me: member.me }
+  Member { project, me: member.me, caller: member.caller }
 }
 
 // Like `admit_again`, and a change to their membership then waits for the commit. It's an advisory
@@ -57,7 +57,7 @@ pub fn hold_seat(edit tx: Tx, member: Member) -> Member {
 
 fn seat_key(project: owned.Tenant, who: Str) -> Text { "{who} in {project.id}" }
 
-pub check Curator { project: owned.Tenant }
+pub check Curator { project: owned.Tenant, pub readonly caller: SignedIn<Text> }
 
 pub Curator is verbs.Caller<Text> {
   checks = ["member", "curator"]
@@ -65,7 +65,7 @@ pub Curator is verbs.Caller<Text> {
     // Without the lock, curators couldn't change their own membership.
     (project, seat) = Seats.admit_in(edit tx, by.owner(), given.project, lock: true)
     if seat.role is not :curator { fail error.forbidden() }
-    Curator { project }
+    Curator { project, caller: by }
   }
 }
 

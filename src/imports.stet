@@ -14,6 +14,7 @@ import ./gff3
 import ./models { Checked, Refusal, Submission }
 import ./parameters
 import ./references { Upload, Version }
+import ./sessions
 import ./transcript { Exon }
 import ./verdict { Rejection, Status }
 
@@ -229,9 +230,10 @@ fn run(member: Member, request: Request, options: Options, file: [u8]) -> List<O
 
   // It only goes around again if the admin withdraws one of the file's references meanwhile.
   loop {
-    checked = db.snapshot(tx => check_all(edit tx, reading, options.version))
+    checked =
+      sessions.snapshot(member.caller, request, tx => check_all(edit tx, reading, options.version))
     if options.dry_run is :yes {
-      return db.snapshot(tx => {
+      return sessions.snapshot(member.caller, request, tx => {
         preview(access.admit_again(edit tx, member), edit tx, checked.candidates)
       })
     }

@@ -6,10 +6,11 @@ import sql { Row }
 import server/auth
 import server/db { Tx }
 import server/db_group
-import server/http { Created, SignedIn }
+import server/http { Created, Request, SignedIn }
 import server/verbs { Verbs }
 import ./access { Member, Membership }
 import ./references { ReferenceName, Version }
+import ./sessions
 import ./transcript { Exon, Malformed, Transcript }
 import ./verdict { Rejection, Status, Verdict }
 
@@ -22,7 +23,7 @@ pub fn add_routes(edit router: http.Router<Text>) {
     group.change_then("POST /projects/:project/models", submit, show_submitted)
   })
 
-  router.query("GET /models/:id", show)
+  router.read("GET /models/:id", show)
 }
 
 pub type Gene = Text where 1 <= it.char_count() <= 200
@@ -263,14 +264,16 @@ fn show_submitted(member: Member, edit tx: Tx, id: Int) -> Created<Model>? {
   Created(try find(edit tx, member.account(), id))
 }
 
-fn show(caller: SignedIn<Text>, edit tx: Tx, id: Int) -> Model {
+fn show(caller: SignedIn<Text>, request: Request, id: Int) -> Model {
   claim if succeeds {
     any access.memberships_among(_, _, _) returned memberships {
       may_see(caller.owner().id, memberships, result.summary.value)
     }
   }
 
-  model = error.found(find(edit tx, caller.owner(), id))
-  confirm_visible(edit tx, caller.owner(), [model.summary.value])
-  model
+  sessions.snapshot(caller, request, tx => {
+    model = error.found(find(edit tx, caller.owner(), id))
+    confirm_visible(edit tx, caller.owner(), [model.summary.value])
+    model
+  })
 }

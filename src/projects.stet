@@ -3,7 +3,7 @@ import error
 import json { Json }
 import sql { Row }
 import server/db { Page, Tx }
-import server/http { CallKey, Created, SignedIn }
+import server/http { CallKey, Created, Request, SignedIn }
 import server/members
 import server/members_sql
 import server/owned
@@ -12,11 +12,12 @@ import server/row_ids { Id }
 import server/slots
 import server/verbs { Verbs }
 import ./access { Curator, Member, Projects, Role }
+import ./sessions
 
 pub fn add_routes(edit router: http.Router<Text>) {
   router.change("POST /projects", add_project)
-  router.query("GET /projects", list_projects)
-  router.query("GET /projects/:project/members", list_members)
+  router.read("GET /projects", list_projects)
+  router.read("GET /projects/:project/members", list_members)
 
   // With a time limit, those that are waiting their turn don't take other requests' places.
   router.with(http.Options { time_limit: 10m }, group => {
@@ -61,34 +62,48 @@ fn add_project(caller: SignedIn<Text>, edit tx: Tx, new: NewProject) -> Created<
   Created(Project { id: row.required(id), name: new.name, role: :curator })
 }
 
-fn list_projects(caller: SignedIn<Text>, edit tx: Tx, paging: owned.Wanted<100>) -> Page<Project> {
+fn list_projects(
+  caller: SignedIn<Text>,
+  request: Request,
+  paging: owned.Wanted<100>,
+) -> Page<Project> {
   rows: sql.Rows<Project> = """
     select project.id, project.name, seat.role
     from {access.own_projects(caller)} project
     join {access.own_seats(caller)} seat on seat.tenant = project.id
     """
-  tx.page<Project>(rows, "name, id", paging.page())
+  sessions.snapshot(caller, request, tx => tx.page<Project>(rows, "name, id", paging.page()))
 }
 
 data Colleague is Json, Row { name: Text, role: Role }
 
-fn list_members(member: Member, edit tx: Tx, paging: owned.Wanted<100>) -> Page<Colleague> {
-  rows: sql.Rows<Colleague> = """
-    select account.name, seat.role
-    from {access.seats(member)} seat join {access.names()} account on account.id = seat.who
-    """
-  tx.page<Colleague>(rows, "name", paging.page())
+fn list_members(member: Member, request: Request, paging: owned.Wanted<100>) -> Page<Colleague> {
+  sessions.snapshot(member.caller, request, tx => {
+    seats = access.seats(access.admit_again(edit tx, member))
+    rows: sql.Rows<Colleague> = """
+      select account.name, seat.role
+      from {seats} seat join {access.names()} account on account.id = seat.who
+      """
+    tx.page<Colleague>(rows, "name", paging.page())
+  })
 }
 
-fn find_account(name: Str) -> members.Member {
-  members_sql.by_name(name) else fail error.not_found("nobody has that name")
+fn find_account(curator: Curator, request: Request, name: Str) -> members.Member {
+  sessions.while_signed_in(curator.caller, request, () => members_sql.by_name(name))
+    else fail error.not_found("nobody has that name")
 }
 
 data NewRole is Json { role: Role }
 data Appointment { who: Text, role: Role }
 
-fn find_appointee(_: Curator, take _key: CallKey, name: Str, new: NewRole) -> Appointment {
-  account = find_account(name)
+fn find_appointee(
+  curator: Curator,
+  take _key: CallKey,
+  request: Request,
+  name: Str,
+  new: NewRole,
+) -> Appointment {
+  account = find_account(curator, request, name)
   if account.invited {
     fail error.conflict("They haven't accepted their invitation yet.", code: "not_accepted")
   }
@@ -105,7 +120,9 @@ fn set_member(curator: Curator, edit tx: Tx, new: Appointment) {
     """)
 }
 
-fn find_leaver(_: Curator, take _key: CallKey, name: Str) -> Text { find_account(name).id }
+fn find_leaver(curator: Curator, take _key: CallKey, request: Request, name: Str) -> Text {
+  find_account(curator, request, name).id
+}
 
 fn remove_member(curator: Curator, edit tx: Tx, who: Text) {
   seat = access.editable_seat(edit tx, curator, who)

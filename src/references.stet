@@ -11,6 +11,7 @@ import server/verbs { Verbs }
 import ./access { IfBusy }
 import ./dna
 import ./rechecks
+import ./sessions
 import ./splice { Excerpt }
 import ./transcript { Transcript }
 
@@ -43,8 +44,14 @@ pub type Version = Int where it >= 1
 
 data Listing is Json, Row { name: Text, version: Int, length: Int, md5: Text }
 
-fn list_versions(_: SignedIn<Text>, paging: owned.Wanted<100>) -> Page<Listing> {
-  db.page<Listing>(access.references(), "name, version", paging.page())
+fn list_versions(
+  caller: SignedIn<Text>,
+  request: Request,
+  paging: owned.Wanted<100>,
+) -> Page<Listing> {
+  sessions.snapshot(caller, request, tx => {
+    tx.page<Listing>(access.references(), "name, version", paging.page())
+  })
 }
 
 fn read_bases(fasta: [u8]) -> List<u8> {

@@ -12,6 +12,7 @@ import server/verbs { Verbs }
 import ./access
 import ./models { Summary }
 import ./parameters
+import ./sessions
 import ./verdict { ErrorKind, Status }
 
 pub fn add_routes(edit router: http.Router<Text>) { router.read("GET /models", search_models) }
@@ -110,13 +111,13 @@ fn search_models(
   parameters.refuse_unknown(request, "a search has no such parameter", is_parameter)
   (search, paging) = (given.read(), given_paging.read())
 
-  // The library finds an account outside a transaction, which is why this route isn't a `query`.
+  // The library finds an account outside a transaction.
   filter = Search { ..search, annotator: search.annotator.map(name => own_spelling(name)) }.filter()
 
   me = caller.owner()
   newest_first = [filters.Sort { path: ["id"], descending: true }]
   query = db_query.build("models", filter, newest_first, _ => searchable_models(me))
-  db.snapshot(tx => {
+  sessions.snapshot(caller, request, tx => {
     page = query.page_in<Summary>(edit tx, paging.page())
     models.confirm_visible(edit tx, me, page.items)
     page

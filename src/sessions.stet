@@ -1,7 +1,9 @@
-// Signing in and out.
+// Signing in and out, and showing nothing to a sign-in that has ended.
+import error
 import json { Json }
-import server/db
+import server/db { Tx }
 import server/http { Anyone, NoLimit, Request, Response, SignedIn }
+import server/marks
 import server/members { SessionInfo }
 import server/members_sql
 import server/rules
@@ -38,4 +40,36 @@ fn end_others(caller: SignedIn<Text>, request: Request) {
       members.end_session(edit tx, caller.id, session.id, accounts)
     }
   })
+}
+
+// ## Reading for a caller
+// The library checks a sign-in as its request arrives, and again in a transaction that writes. But
+// a request may read long after it arrived. One that's still signed in once it has read can only
+// have seen what was saved before it ended.
+
+fn confirm(caller: SignedIn<Text>, request: Request) {
+  if not list(caller, request).items.any(session => session.is_current) {
+    fail error.new(401, code: "session_ended")
+  }
+}
+
+// Fails with 401 if their sign-in has ended by the time that `look` has. That replaces a refusal
+// too, since one can say what's been saved.
+pub fn while_signed_in<R>(
+  caller: SignedIn<Text>,
+  request: Request,
+  look: fn() -> R fails error.Error,
+) -> R {
+  found = look() catch e {
+    confirm(caller, request)
+    fail e
+  }
+
+  confirm(caller, request)
+  found
+}
+
+// package.stet makes this the only snapshot that a route can take.
+pub fn snapshot<R>(caller: SignedIn<Text>, request: Request, look: marks.Snapshot<Tx, R>) -> R {
+  while_signed_in(caller, request, () => db.snapshot(look))
 }
