@@ -31,6 +31,7 @@
 ## Other rules
 - A rejected model is saved, and its submission gets 201. A revision is a new model, and nothing
   edits or deletes an old one.
+- A submission's reply has no `recheck`, even if it's a repeat that comes after one.
 - In one exon, a wrong phase comes before a stop, and a stop before leftover bases.
 - A stop that spans a junction is in the exon that completes it. Leftover bases are the last exon's
   fault. They aren't a codon, so a stop that only they follow isn't early.

@@ -260,8 +260,12 @@ fn find(edit tx: Tx, me: auth.Owner, id: Int) -> Model? {
   Model { summary: Flat(found.summary), exons: found.exons.value }
 }
 
+// The library reads this after the commit, without checking the sign-in again. So it leaves out the
+// one part of a model that can be saved later.
 fn show_submitted(member: Member, edit tx: Tx, id: Int) -> Created<Model>? {
-  Created(try find(edit tx, member.account(), id))
+  var model = try find(edit tx, member.account(), id)
+  model.summary.value.recheck = none
+  Created(model)
 }
 
 fn show(caller: SignedIn<Text>, request: Request, id: Int) -> Model {

@@ -44,6 +44,17 @@ test "an update is rechecked at two at night, and no model's own status changes"
   })
 }
 
+test "a repeated submission's reply has nothing that was saved after the first" {
+  with_project((cy, project) => {
+    keyed = cy.with_header("idempotency-key", "k")
+    first = send_model(keyed, project)
+    publish("chr1", 2, broken)
+    skip(1h)
+    expect_rechecked(2)
+    expect send_model(keyed, project).body == first.body
+  })
+}
+
 test "a recheck uses the highest version, and leaves other models alone" {
   with_project((cy, project) => {
     publish("chr1", 3, "ggATGC")
