@@ -69,7 +69,7 @@ pub fn while_signed_in<R>(
   found
 }
 
-// package.stet makes this the only snapshot that a route can take.
+// A route reads through this, in place of `db.snapshot`.
 pub fn snapshot<R>(caller: SignedIn<Text>, request: Request, look: marks.Snapshot<Tx, R>) -> R {
   while_signed_in(caller, request, () => db.snapshot(look))
 }
