@@ -132,8 +132,11 @@ An import saves all of its new models or none. These refusals save nothing:
 | 400 `bad_gff3` | A file with no CDS |
 | 413 | A file over 20 MB, or with more than 5,000 models, 100,000 exons or 20 million coding bases |
 
-The largest file takes about 5 s. A project's imports take turns to save, and a change to its members
-waits for them.
+The largest file takes about 2 s, or 25 s if the database is 4 ms away. Most of that is checking it,
+and saving takes about a second. One person's imports take turns to save.
+
+**To stop someone's imports, end that sign-in or remove them from the project.** Either waits for at
+most the one import of theirs that's being saved. The rest get 401 or 404, and save nothing.
 
 ## Limits to know about
 - **A recheck doesn't replace a status.** A model that an update broke is still "accepted", so search
@@ -156,6 +159,8 @@ waits for them.
   change its members or search all of it once its only curator is locked out.
 - **A role that an invitee already has stays,** and goes to whoever uses their code. If a project has
   such a member, remove them until they've accepted.
+- **A sign-in that expires, or gives way to a 21st, doesn't wait for a write that's being saved,** so
+  that one can be saved just afterward.
 - **Models' ids are one sequence,** so a gap shows how many were submitted to other projects.
 
 ## What's proved, and what isn't
@@ -175,6 +180,8 @@ waits for them.
 - An import calls a model unchanged only if a saved one has the same gene, version and exons. That
   this is your latest for that reference and transcript is only tested.
 - A dry run adds no model.
+- Whatever adds a model also calls the function that holds its annotator's membership. That this
+  keeps it from being saved after their removal is only tested.
 - The routes that upload and withdraw require the admin's role. Knowing who has it is only tested.
 - Before an import or a recheck saves verdicts, it confirms that a list of uploads is still stored.
   That these are the ones it used, and that they stay until it has saved, are only tested.
@@ -228,9 +235,12 @@ whoever is given a role has accepted their invitation.
 - That a person's name finds the same account in each route as at sign-in.
 - That every model is rechecked against the newest version and has that verdict saved, even through
   crashes, and with two copies of the server at work.
-- That once a sign-in has been ended or a member removed, they're refused on every copy.
-- That most requests don't wait for rechecks or imports. An import may wait for other imports, and a
-  withdrawal waits for verdicts that are being saved on its version.
-
-**Constant imports can stop you from ending a sign-in or changing a project's members.** Both wait
-for the imports that they affect, and after 30 s they get 503 and change nothing (see REVIEWS.md).
+- That once a sign-in has been ended or a member removed, they're refused on every copy, and nothing
+  more of theirs is saved.
+- That an ended sign-in is shown nothing newer. Each route is sent a request that outlasts its sign-in.
+- That ending a sign-in, changing a password and changing a member take under 10 s, against generated
+  imports on two copies. slow/busy_imports.py times endings and removals on the built server, with the
+  largest files.
+- That most requests don't wait for rechecks, imports or another project's changes of members. An
+  import may wait for other imports, and a withdrawal waits for verdicts that are being saved on its
+  version.
