@@ -1,13 +1,8 @@
 import server/access_test { Customer }
 import server/scenarios
-import ./gff3 { file_of }
-import ./imports { send_file }
-import ./main { with_server }
-import ./models { intact, send_model, two_exons }
-import ./people { joined }
-import ./projects { new_project, recruited }
-import ./references { publish }
-import ./sessions { signed_in }
+import ./calls { joined, new_project, publish, recruited, send_file, send_model, signed_in }
+import ./samples { file_of, intact, two_exons }
+import ./scenes { with_server }
 
 with scenarios
 

@@ -5,15 +5,13 @@ import server/db
 import server/scenarios { Reply, TestClient, set_peer, wait }
 import server/test_db
 import ./access { Role }
-import ./copies { on_second, start_second_copy }
-import ./gff3 { file_of }
-import ./imports { count_saved, send_file, stalled_import, with_references }
-import ./models { send_model }
-import ./people { joined }
-import ./projects { give_role, member_names, new_project, recruited }
-import ./references { stall_submissions }
-import ./sessions { is_signed_in, signed_in }
-import ./rechecks
+import ./calls {
+  give_role, is_signed_in, joined, member_names, new_project, recruited, send_file, send_model,
+  signed_in,
+}
+import ./samples { file_of }
+import ./scenes { count_saved, on_second, start_second_copy, with_references }
+import ./stalls { stall_submissions, stalled_import, stay_open }
 
 with scenarios
 
@@ -198,7 +196,7 @@ fn withdraw_slowly(time: Duration) {
   with db.Pool = db.new_pool(), db.Db = test_db.of_scene() {
     db.transaction_no_retry(tx => {
       _ = tx.execute_and_count("delete from reference where name = 'chr1'")
-      rechecks.stay_open(edit tx, time)
+      stay_open(edit tx, time)
       tx.rollback()
     })
   }

@@ -1,22 +1,13 @@
 // Two copies of the server share the database. Each client uses a copy before something is taken
 // away on the other, so a copy that went by what it remembered would fail.
-import server/scenarios { HostProcess, TestClient, anonymous, as_user, becomes_true, start_command }
+import server/scenarios { as_user }
 import ./access { Role }
-import ./models { send_model, with_project }
-import ./people { joined }
-import ./projects { give_role, new_project, recruited }
-import ./search { genes_found }
-import ./sessions { is_signed_in, signed_in }
+import ./calls {
+  genes_found, give_role, is_signed_in, joined, new_project, recruited, send_model, signed_in,
+}
+import ./scenes { on_second, start_second_copy, with_project }
 
 with scenarios
-
-pub fn on_second(client: TestClient) -> TestClient { client.with_port(9000) }
-
-pub fn start_second_copy() -> HostProcess {
-  process = start_command("PORT=9000")
-  expect becomes_true(10s, () => on_second(anonymous()).get("/healthz").end is :status(200))
-  process
-}
 
 type Ending = end_others | sign_out | new_password
 

@@ -1,4 +1,4 @@
-import ./gff3 { file_of }
+import ./samples { file_of }
 
 fn cds(attributes: Str, reference: Str = "chr1", end: Int = 5) -> Text {
   "{reference} . CDS 3 {end} . + 0 {attributes}"

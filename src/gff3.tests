@@ -1,5 +1,4 @@
-// Makes a file of these lines, in which each space stands for a tab.
-pub fn file_of(lines: [Text]) -> Text { lines.map(line => line.replace(" ", "\t") + "\n").join("") }
+import ./samples { file_of }
 
 fn read_all(file: [u8]) -> List<Line> {
   var lines = List<Line>()

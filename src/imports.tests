@@ -1,59 +1,18 @@
 import tasks
-import server/db { Schema }
-import server/scenarios { Reply, TestClient, becomes_true, kill, start, wait }
+import server/db
+import server/scenarios { Reply, becomes_true, kill, start, wait }
 import server/test_db
-import ./copies { on_second, start_second_copy }
-import ./database { Migrations }
-import ./gff3 { file_of }
-import ./main { environment, with_server }
-import ./models { broken, intact }
-import ./people { joined }
-import ./projects { new_project, recruited }
-import ./rechecks { skip }
-import ./references { publish, send_withdrawal, unpublish }
-import ./search { genes_found }
-import ./sessions { signed_in }
+import ./calls {
+  accepted, genes_found, joined, new_project, publish, recruited, send_file, send_model,
+  send_withdrawal, signed_in, unpublish,
+}
+import ./samples { broken, file_a, file_of, intact, lines_of_a, three_models }
+import ./scenes {
+  count_saved, on_second, skip, start_second_copy, with_old_project, with_references,
+}
+import ./stalls { stalled_import, stay_open }
 
 with scenarios
-
-// t1 is on chr1's forward strand, and t2 on chr2's reverse. Both are sound.
-const lines_of_a: List<Text> = [
-  "##gff-version 3",
-  "chr1 . gene 3 15 . + . ID=g1;Name=Ppd1",
-  "chr1 . mRNA 3 15 . + . ID=t1;Parent=g1",
-  "chr1 . exon 1 6 . + . Parent=t1",
-  "chr1 . CDS 3 6 . + 0 Parent=t1",
-  "chr2 . CDS 1 7 . - 1 Parent=t2",
-  "chr1 . CDS 11 15 . + 2 Parent=t1",
-  "chr2 . CDS 12 16 . - 0 Parent=t2",
-  "chr2 . mRNA 1 16 . - . ID=t2;Parent=g%2C2",
-]
-
-// Each change is a line's number, some of its text, and what replaces that.
-pub fn file_a(changes: [(Int, Str, Str)] = []) -> Text {
-  var lines = copy lines_of_a
-  for (number, from, to) in changes { lines[number - 1] = lines[number - 1].replace(from, to) }
-  file_of(lines)
-}
-
-pub fn send_file(
-  member: TestClient,
-  project: Str,
-  file: Str = file_a(),
-  query: Str = "version=1",
-) -> Reply {
-  member.post("{project}/imports?{query}", file, :text)
-}
-
-// Runs a scene in which both of file A's references are there, and ann curates a project.
-pub fn with_references(scene: fn(TestClient, Str)) {
-  with_server(() => {
-    publish("chr1", 1, intact)
-    publish("chr2", 1, "TTAGGGTctacTTCAT")
-    ann = joined("ann")
-    scene(ann, new_project(ann))
-  })
-}
 
 const dry_run: Str = "version=1&dry_run=true"
 
@@ -69,8 +28,6 @@ fn counts(reply: Reply) -> (Int, Int, Int) {
   (reply.int_at("accepted"), reply.int_at("rejected"), reply.int_at("unchanged"))
 }
 
-pub fn count_saved() -> Int { test_db.rows("select id from model").size }
-
 test "a file's models are saved in order, and are shown like any other" {
   with_references((ann, project) => {
     reply = send_file(ann, project)
@@ -85,7 +42,7 @@ test "a file's models are saved in order, and are shown like any other" {
     expect t2.json_at("exons")
       == `[{"start":12,"end":16,"strand":"-","phase":0},{"start":1,"end":7,"strand":"-","phase":2}]`
     expect ann.get("/models").text_at("items.0.transcript") == "t2"
-    expect not models.send_model(ann, project).contains("transcript")
+    expect not send_model(ann, project).contains("transcript")
   })
 }
 
@@ -353,19 +310,10 @@ const older_model: Sql = """
   """
 
 test "a model from before imports still opens, and has no transcript" {
-  steps = Migrations.steps[..steps_before_transcripts]
-  test_db.run(main.main, steps, settings: environment, inserts: [older_model], () => {
-    ann = joined("ann")
-    with db.Pool = db.new_pool(), db.Db = test_db.of_scene() {
-      _ = db.execute("""
-        insert into st_seat (tenant, who, role)
-        select 'tenant:old', id, 'curator' from st_member where name = 'ann'
-        """)
-    }
-
+  with_old_project(steps_before_transcripts, older_model, (ann, project) => {
     older = ann.get("/models/1")
     expect older.text_at("gene") == "c" and not older.contains("transcript")
-    reply = send_file(ann, "/projects/tenant:old", file_of(["chr1 . CDS 3 5 . + 0 ID=c"]))
+    reply = send_file(ann, project, file_of(["chr1 . CDS 3 5 . + 0 ID=c"]))
     expect ids(reply) == [2] and genes_found(ann) == ["c", "c"]
   })
 }
@@ -403,44 +351,6 @@ test "whatever fails, an import saves all of its models or none, and is safe to 
   })
 }
 
-// For this long, an import waits when it has inserted t1 and comes to t2.
-fn stall_second_model(time: Duration) {
-  with db.Pool = db.new_pool(), db.Db = test_db.of_scene() {
-    _ = db.execute("""
-      create function stall() returns trigger language plpgsql
-      as 'begin perform pg_advisory_xact_lock(0); return new; end'
-      """)
-    _ = db.execute("""
-      create trigger stall before insert on model
-      for each row when (new.transcript = 't2') execute function stall()
-      """)
-    db.transaction_no_retry(tx => {
-      _ = tx.execute_one<Text>("select pg_advisory_xact_lock(0)::text")
-      rechecks.stay_open(edit tx, time)
-    })
-  }
-}
-
-// One model comes before t2, and one after.
-fn three_models() -> Text { file_a() + file_of(["chr1 . CDS 3 5 . + 0 ID=t3"]) }
-
-// Returns the reply to an import of those that's held up partway, while `meanwhile` runs.
-pub fn stalled_import(member: TestClient, project: Str, meanwhile: concurrent fn()) -> Reply {
-  (_, reply, _) = tasks.all(
-    () => stall_second_model(5s),
-    () => {
-      wait(500ms)
-      send_file(member, project, three_models())
-    },
-    () => {
-      wait(1s)
-      meanwhile()
-    },
-  )
-
-  reply
-}
-
 test "an import that's killed between two models saves none" {
   with_references((ann, project) => {
     expect stalled_import(ann, project, kill).end is not :status(200)
@@ -466,7 +376,7 @@ fn lock_references(time: Duration) {
   with db.Pool = db.new_pool(), db.Db = test_db.of_scene() {
     db.transaction_no_retry(tx => {
       _ = tx.execute_and_count("lock table reference")
-      rechecks.stay_open(edit tx, time)
+      stay_open(edit tx, time)
     })
   }
 }
@@ -501,7 +411,7 @@ test "other requests don't wait for imports, however many there are" {
 
         wait(1s)
         began_at = Clock.now()
-        expect models.send_model(ann, project).status() == 201 and genes_found(ann) == ["Ppd1"]
+        expect send_model(ann, project).status() == 201 and genes_found(ann) == ["Ppd1"]
         expect Clock.now() - began_at < 1s
       })
     })

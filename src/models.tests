@@ -1,46 +1,12 @@
 import server/row
-import server/scenarios { Reply, TestClient }
+import server/scenarios
 import server/test_db
-import ./main { with_server }
-import ./people { joined }
-import ./projects { new_project, recruited }
-import ./references { publish }
-import ./transcript { Phase, Position, Strand }
+import ./calls { joined, new_project, publish, recruited, send_model }
+import ./samples { broken, exons_on, two_exons }
+import ./scenes { with_project }
+import ./transcript { Strand }
 
 with scenarios
-
-// The exons at 3-6 and 11-15 spell ATGC CCTAA. With `broken`, they spell ATGT AATAA.
-pub const intact: Str = "ggATGCgtagCCTAAgg"
-pub const broken: Str = "ggATGTgtagAATAAgg"
-
-pub fn exons_on(strand: Strand, spans: [(Position, Position, Phase)]) -> List<Exon> {
-  spans.map(((start, end, phase)) => Exon { start, end, strand, phase })
-}
-
-pub fn two_exons(second_phase: Phase = 1) -> List<Exon> {
-  exons_on(:forward, [(3, 6, 0), (11, 15, second_phase)])
-}
-
-pub fn send_model(
-  annotator: TestClient,
-  project: Str,
-  exons: [Exon] = two_exons(),
-  gene: Str = "Ppd1",
-  reference: Str = "chr1",
-  version: Int = 1,
-) -> Reply {
-  body = json.object().put("gene", gene).put("reference", reference).put("version", version)
-  annotator.post("{project}/models", body.put("exons", exons).finish())
-}
-
-// Runs a scene in which chr1's first version is `intact`, and cy curates a project.
-pub fn with_project(scene: fn(TestClient, Str)) {
-  with_server(() => {
-    publish("chr1", 1, intact)
-    cy = joined("cy")
-    scene(cy, new_project(cy))
-  })
-}
 
 test "a sound model is accepted, and reads back in order along its strand" {
   with_project((cy, project) => {

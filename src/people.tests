@@ -1,32 +1,12 @@
 import unicode
-import server/scenarios { Reply, TestClient, anonymous, as_user, day, kill, start, wait }
-import ./main { with_server }
-import ./models { send_model, with_project }
-import ./projects { give_role, member_names }
-import ./search { genes_found }
-import ./sessions { signed_in, try_password }
+import server/scenarios { anonymous, as_user, day, kill, start, wait }
+import ./calls {
+  genes_found, give_role, joined, member_names, send_invitation, send_model, signed_in,
+  try_password, use_code,
+}
+import ./scenes { with_project, with_server }
 
 with scenarios
-
-fn send_invitation(sender: TestClient, name: Str) -> Reply {
-  sender.post("/invitations", json.object().put("name", name).finish())
-}
-
-fn use_code(code: Str, password: Str) -> Reply {
-  body = json.object().put("code", code).put("password", password).finish()
-  anonymous().post("/invitations/accept", body)
-}
-
-// Returns the invitation's code.
-pub fn invited(name: Str) -> Text { send_invitation(signed_in("admin"), name).text_at("code") }
-
-pub fn accepted(name: Str, code: Str) -> TestClient {
-  expect use_code(code, "password of {name}").status() == 204
-  signed_in(name)
-}
-
-// Returns someone who has a new account, and is signed in.
-pub fn joined(name: Str) -> TestClient { accepted(name, invited(name)) }
 
 test "only the admin invites, and never over an account that's in use" {
   with_server(() => {

@@ -1,33 +1,11 @@
 import tasks
-import server/db { Schema }
-import server/scenarios { Reply, TestClient }
+import server/db
+import server/scenarios
 import server/test_db
-import ./database { Migrations }
-import ./main { environment, with_server }
-import ./people { accepted, invited, joined }
+import ./calls { accepted, give_role, invited, joined, member_names, new_project, recruited }
+import ./scenes { with_old_project, with_server }
 
 with scenarios
-
-// Returns the new project's path.
-pub fn new_project(curator: TestClient, name: Str = "Wheat") -> Text {
-  "/projects/{curator.post("/projects", json.object().put("name", name).finish()).text_at("id")}"
-}
-
-pub fn give_role(curator: TestClient, project: Str, name: Str, role: Role) -> Reply {
-  curator.put("{project}/members/{name.percent_encode()}", json.encode(NewRole { role }))
-}
-
-pub fn member_names(member: TestClient, project: Str) -> List<Text> {
-  reply = member.get("{project}/members")
-  List.filled_by(reply.int_at("items.size"), i => reply.text_at("items.{i}.name"))
-}
-
-// Returns someone who has a new account, and this role in the project.
-pub fn recruited(curator: TestClient, project: Str, name: Str, role: Role) -> TestClient {
-  client = joined(name)
-  expect give_role(curator, project, name, role).status() == 204
-  client
-}
 
 test "whoever starts a project curates it, and adds and removes its members" {
   with_server(() => {
@@ -112,16 +90,7 @@ const invitee_as_curator: Sql = """
   """
 
 test "an invitee's old membership stays as it is, and can be removed" {
-  steps = Migrations.steps[..steps_before_rules]
-  test_db.run(main.main, steps, settings: environment, inserts: [invitee_as_curator], () => {
-    (ann, project) = (joined("ann"), "/projects/tenant:old")
-    with db.Pool = db.new_pool(), db.Db = test_db.of_scene() {
-      _ = db.execute("""
-        insert into st_seat (tenant, who, role)
-        select 'tenant:old', id, 'curator' from st_member where name = 'ann'
-        """)
-    }
-
+  with_old_project(steps_before_rules, invitee_as_curator, (ann, project) => {
     _ = recruited(ann, project, "bo", :annotator)
     for role in Role.all {
       expect give_role(ann, project, "DI", role).text_at("code") == "not_accepted"

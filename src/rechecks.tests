@@ -1,21 +1,15 @@
 import tasks
 import server/scenarios { TestClient, becomes_true, day, kill, start, wait }
 import server/test_db
-import ./copies { start_second_copy }
-import ./models { broken, exons_on, intact, send_model, with_project }
-import ./projects { new_project }
-import ./references { listed, publish, send_withdrawal, unpublish, upload }
-import ./search { genes_found }
-import ./sessions { signed_in }
+import ./calls {
+  genes_found, listed, new_project, publish, send_model, send_withdrawal, signed_in, unpublish,
+  upload,
+}
+import ./samples { broken, exons_on, intact }
+import ./scenes { skip, start_second_copy, with_project }
+import ./stalls { stay_open }
 
 with scenarios
-
-// Time passes quickest while the server is off.
-pub fn skip(time: Duration) {
-  kill()
-  wait(time)
-  start([])
-}
 
 fn count_behind(version: Int) -> Int {
   test_db.rows("select checked_version from model").count(found => found[0] != some("{version}"))
@@ -134,13 +128,6 @@ test "a recheck outlasts crashes and lost replies" {
     expect_rechecked(2)
     expect genes_found(cy, "status=accepted&recheck_status=rejected") == ["Ppd1"]
   })
-}
-
-pub fn stay_open(edit tx: Tx, time: Duration) {
-  for _ in 0..time.seconds() {
-    wait(1s)
-    _ = tx.one<Int>("select 1")  // An idle transaction would be ended.
-  }
 }
 
 // Meanwhile a batch can be checked, but not saved. It's an update and not just a lock, so that a

@@ -1,36 +1,16 @@
 import tasks
 import server/scenarios { Reply, TestClient, anonymous, becomes_true, day, wait }
 import server/test_db
-import ./copies { on_second, start_second_copy }
-import ./gff3 { file_of }
-import ./imports { send_file }
-import ./main { with_server }
-import ./models { broken, exons_on, intact, send_model, two_exons, with_project }
-import ./people { joined }
-import ./projects { new_project }
-import ./rechecks { skip }
-import ./search { genes_found }
-import ./sessions { signed_in }
+import ./calls {
+  genes_found, joined, listed, new_project, publish, send_file, send_model, send_withdrawal,
+  signed_in, unpublish, upload,
+}
+import ./samples { broken, exons_on, file_of, intact, two_exons }
+import ./scenes { on_second, skip, start_second_copy, with_project, with_server }
+import ./stalls { stall_submissions }
 import ./transcript { Exon, Strand }
 
 with scenarios
-
-pub fn upload(sender: TestClient, name: Str, version: Int, fasta: Str, query: Str = "") -> Reply {
-  sender.put("/references/{name}/{version}{query}", fasta, :text)
-}
-
-// Returns the names and versions that are stored, in order.
-pub fn listed(client: TestClient) -> List<(Text, Int)> {
-  reply = client.get("/references")
-  List.filled_by(
-    reply.int_at("items.size"),
-    i => (reply.text_at("items.{i}.name"), reply.int_at("items.{i}.version")),
-  )
-}
-
-pub fn publish(name: Str, version: Int, bases: Str, query: Str = "") {
-  expect upload(signed_in("admin"), name, version, ">{name}\n{bases}\n", query).status() == 201
-}
 
 test "the admin adds versions, which anyone who is signed in can list" {
   with_server(() => {
@@ -235,14 +215,6 @@ test "an excerpt is cut from the version that's named" (
 
 // ## Withdrawing
 
-pub fn send_withdrawal(sender: TestClient, name: Str, version: Int) -> Reply {
-  sender.delete("/references/{name}/{version}")
-}
-
-pub fn unpublish(name: Str, version: Int) {
-  expect send_withdrawal(signed_in("admin"), name, version).status() == 204
-}
-
 fn expect_not_newest(reply: Reply, highest: Int) {
   expect reply.status() == 409 and reply.text_at("code") == "not_newest"
   expect reply.text_at("error").contains(" {highest}.")
@@ -354,23 +326,6 @@ test "of withdrawals that race on two copies, one succeeds, and neither copy has
       expect send_model(client, project, version: 2).text_at("code") == "no_reference"
     }
   })
-}
-
-// For this long, a submission waits when it has its verdict and comes to insert its row.
-pub fn stall_submissions(time: Duration) {
-  with db.Pool = db.new_pool(), db.Db = test_db.of_scene() {
-    _ = db.execute("""
-      create function stall() returns trigger language plpgsql
-      as 'begin perform pg_advisory_xact_lock(0); return new; end'
-      """)
-    _ = db.execute(
-      "create trigger stall before insert on model for each row execute function stall()"
-    )
-    db.transaction_no_retry(tx => {
-      _ = tx.execute_one<Text>("select pg_advisory_xact_lock(0)::text")
-      wait(time)
-    })
-  }
 }
 
 test "a slow submission never keeps its verdict on a file that's been withdrawn" {

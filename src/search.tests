@@ -1,22 +1,14 @@
 import tasks
 import server/scenarios { TestClient }
 import server/two_worlds
-import ./gff3 { file_of }
-import ./imports { send_file, with_references }
-import ./main { with_server }
-import ./models { exons_on, intact, send_model, two_exons, with_project }
-import ./people { joined }
-import ./projects { give_role, member_names, new_project, recruited }
-import ./references { publish }
-import ./sessions { signed_in, try_password }
+import ./calls {
+  genes_found, give_role, joined, member_names, new_project, publish, recruited, send_file,
+  send_model, signed_in, try_password,
+}
+import ./samples { exons_on, file_of, intact, two_exons }
+import ./scenes { with_project, with_references, with_server }
 
 with scenarios
-
-// Returns the genes of the models that a search finds.
-pub fn genes_found(client: TestClient, query: Str = "") -> List<Text> {
-  reply = client.get("/models?{query}")
-  List.filled_by(reply.int_at("items.size"), i => reply.text_at("items.{i}.gene"))
-}
 
 test "a curator searches by gene, annotator, status and kind of error, newest first" {
   with_project((cy, project) => {

@@ -1,21 +1,11 @@
 import tasks
-import server/scenarios {
-  Call, Reply, TestClient, anonymous, as_user, kill, served_routes, start, wait,
-}
-import ./imports { file_a, send_file, stalled_import, with_references }
-import ./main { with_server }
-import ./people { joined }
-import ./projects { give_role, new_project }
+import server/scenarios { Call, Reply, kill, served_routes, start, wait }
+import ./calls { give_role, is_signed_in, joined, new_project, send_file, signed_in, try_password }
+import ./samples { file_a }
+import ./scenes { with_references, with_server }
+import ./stalls { stalled_import }
 
 with scenarios
-
-pub fn try_password(name: Str, password: Str) -> Reply {
-  anonymous().post("/sessions", json.object().put("name", name).put("password", password).finish())
-}
-
-pub fn signed_in(name: Str) -> TestClient {
-  as_user(name).with_login(try_password(name, "password of {name}"))
-}
 
 test "only the right password signs someone in" {
   with_server(() => {
@@ -23,12 +13,6 @@ test "only the right password signs someone in" {
     expect try_password("nobody", "password of admin").status() == 401
     expect not try_password("admin", "password of admin").text_at("token").is_empty()
   })
-}
-
-pub fn is_signed_in(client: TestClient) -> Bool {
-  status = client.get("/sessions").status()
-  expect status is 200 | 401
-  status == 200
 }
 
 test "ending the other sign-ins keeps this one, and everyone else's" {
