@@ -101,7 +101,7 @@ fn plain_gene(samples: [Sample], id: Id, steps: Int = 0) -> Text? {
   if samples[at].is_named { "name{at + 1}" } else { "{id}" }
 }
 
-test "lines in any order make the models that the ticket describes" (samples: List<Sample>) {
+test "lines in any order make the same models as the plain version does" (samples: List<Sample>) {
   file = file_of(List.filled_by(samples.size, i => samples[i].line(i + 1)))
   order = Set.of(samples.flat_map(sample => sample.transcripts()))
   if order.is_empty() { return }
