@@ -14,7 +14,7 @@ type Ending = end_others | sign_out | new_password
 test "a sign-in that's ended on one copy is refused at once on the other" {
   with_project((laptop, project) => {
     _ = start_second_copy()
-    bench = signed_in("cy")
+    bench = signed_in("ann")
     expect is_signed_in(on_second(bench)) and send_model(on_second(bench), project).status() == 201
 
     still_in = match each(Ending.all) {
@@ -27,8 +27,8 @@ test "a sign-in that's ended on one copy is refused at once on the other" {
         laptop
       }
       :new_password => {
-        body = `{"old_password":"password of cy","password":"a better secret"}`
-        as_user("cy").with_login(laptop.put("/password", body))
+        body = `{"old_password":"password of ann","password":"a better secret"}`
+        as_user("ann").with_login(laptop.put("/password", body))
       }
     }
 
@@ -40,16 +40,16 @@ test "a sign-in that's ended on one copy is refused at once on the other" {
 }
 
 test "a curator who is removed on one copy has nothing left on the other" {
-  with_project((cy, project) => {
+  with_project((ann, project) => {
     _ = start_second_copy()
-    di = on_second(recruited(cy, project, "di", :curator))
+    di = on_second(recruited(ann, project, "di", :curator))
     retrying = di.with_header("idempotency-key", "k")
-    path = "/models/{send_model(cy, project).int_at("id")}"
+    path = "/models/{send_model(ann, project).int_at("id")}"
     expect send_model(retrying, project, gene: "own").status() == 201
     expect genes_found(di) == ["own", "Ppd1"] and di.get(path).status() == 200
     next = di.get("/models?limit=1").text_at("next")
 
-    expect cy.delete("{project}/members/di").status() == 204
+    expect ann.delete("{project}/members/di").status() == 204
     expect genes_found(di).is_empty() and genes_found(di, "after={next}").is_empty()
     expect di.get(path).status() == 404
     expect send_model(retrying, project, gene: "own").status() == 404
@@ -59,7 +59,7 @@ test "a curator who is removed on one copy has nothing left on the other" {
 
 // ## Against a plain list
 
-type Person = ann | bo
+type Person = cy | bo
 type Project = wheat | rice
 type Change = give(Role) | remove | submit
 data Step { person: Person, project: Project, change: Change, is_on_second: Bool }
@@ -69,19 +69,19 @@ data Submitted { gene: Text, project: Project, by: Person? }
 
 test "on either copy, a search finds just what the caller's roles now allow" (steps: Steps) {
   set_time_limit(5m)
-  with_project((cy, wheat) => {
+  with_project((ann, wheat) => {
     _ = start_second_copy()
-    (people, paths) = ([joined("ann"), joined("bo")], [wheat, new_project(cy, "Rice")])
+    (people, paths) = ([joined("cy"), joined("bo")], [wheat, new_project(ann, "Rice")])
     var roles = Map<(Person, Project), Role>(), submitted = List<Submitted>()
     for project in Project.all {
-      expect send_model(cy, paths[Int(project)], gene: project.name).status() == 201
+      expect send_model(ann, paths[Int(project)], gene: project.name).status() == 201
       submitted.push(Submitted { gene: project.name, project, by: none })
     }
 
     for number, step in steps {
       seat = (step.person, step.project)
       path = paths[Int(step.project)]
-      actor = if step.change is :submit { people[Int(step.person)] } else { cy }
+      actor = if step.change is :submit { people[Int(step.person)] } else { ann }
       client = if step.is_on_second { on_second(actor) } else { actor }
       match step.change {
         :give(role) => {

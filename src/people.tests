@@ -61,14 +61,14 @@ fn spellings_of(name: Str) -> List<Text> {
 }
 
 test "each route that takes a name finds the account that sign-in does, and no other" {
-  with_project((cy, project) => {
+  with_project((ann, project) => {
     (admin, password) = (signed_in("admin"), "one password for all")
     for name in close_names {
       expect use_code(send_invitation(admin, name).text_at("code"), password).status() == 204
-      expect give_role(cy, project, name, :annotator).status() == 204
+      expect give_role(ann, project, name, :annotator).status() == 204
       person = as_user("annotator").with_login(try_password(name, password))
       expect send_model(person, project, gene: name).status() == 201
-      expect cy.delete("{project}/members/{name.percent_encode()}").status() == 204
+      expect ann.delete("{project}/members/{name.percent_encode()}").status() == 204
     }
 
     for typed in close_names.flat_map(name => spellings_of(name)) {
@@ -76,11 +76,11 @@ test "each route that takes a name finds the account that sign-in does, and no o
       found: List<Text> = if reply.status() == 200 { [reply.text_at("name")] } else { [] }
       status = if found.is_empty() { 404 } else { 204 }
 
-      expect genes_found(cy, "annotator={typed.percent_encode()}") == found
-      expect give_role(cy, project, typed, :annotator).status() == status
-      expect member_names(cy, project).filter(name => name != "cy") == found
-      expect cy.delete("{project}/members/{typed.percent_encode()}").status() == status
-      expect member_names(cy, project) == ["cy"]
+      expect genes_found(ann, "annotator={typed.percent_encode()}") == found
+      expect give_role(ann, project, typed, :annotator).status() == status
+      expect member_names(ann, project).filter(name => name != "ann") == found
+      expect ann.delete("{project}/members/{typed.percent_encode()}").status() == status
+      expect member_names(ann, project) == ["ann"]
     }
   })
 }

@@ -297,31 +297,31 @@ test "who is asking comes before whether a withdrawal's path names a version" {
 }
 
 test "a version that a model names stays, whatever the model's verdict" {
-  with_project((cy, project) => {
+  with_project((ann, project) => {
     admin = signed_in("admin")
-    sent = send_model(cy, project, two_exons(each(1, 2)))
-    stored = cy.get("/references").body
+    sent = send_model(ann, project, two_exons(each(1, 2)))
+    stored = ann.get("/references").body
 
     refused = send_withdrawal(admin, "chr1", 1)
     expect refused.status() == 409 and refused.text_at("code") == "version_in_use"
     expect upload(admin, "chr1", 1, broken).text_at("code") == "version_exists"
-    expect cy.get("/references").body == stored
-    expect cy.get("/models/{sent.int_at("id")}").body == sent.body
+    expect ann.get("/references").body == stored
+    expect ann.get("/models/{sent.int_at("id")}").body == sent.body
   })
 }
 
 test "of withdrawals that race on two copies, one succeeds, and neither copy has the version" {
-  with_project((cy, project) => {
+  with_project((ann, project) => {
     _ = start_second_copy()
     publish("chr1", 2, intact)
-    expect listed(on_second(cy)).size == 2
+    expect listed(on_second(ann)).size == 2
     admins = [signed_in("admin"), on_second(signed_in("admin"))]
     statuses = simulate(only: [], () => {
       tasks.map_index(2, i => send_withdrawal(admins[i], "chr1", 2).status())
     })
 
     expect statuses.sorted() == [204, 404]
-    for client in [cy, on_second(cy)] {
+    for client in [ann, on_second(ann)] {
       expect listed(client) == [("chr1", 1)]
       expect send_model(client, project, version: 2).text_at("code") == "no_reference"
     }
@@ -329,13 +329,13 @@ test "of withdrawals that race on two copies, one succeeds, and neither copy has
 }
 
 test "a slow submission never keeps its verdict on a file that's been withdrawn" {
-  with_project((cy, project) => {
+  with_project((ann, project) => {
     is_replaced = each(false, true)
     (_, late, _) = tasks.all(
       () => stall_submissions(2s),
       () => {
         wait(500ms)
-        send_model(cy, project)
+        send_model(ann, project)
       },
       () => {
         wait(1s)
@@ -348,7 +348,7 @@ test "a slow submission never keeps its verdict on a file that's been withdrawn"
       expect late.status() == 201 and late.text_at("status") == "rejected"
     } else {
       expect late.status() == 400 and late.text_at("code") == "no_reference"
-      expect genes_found(cy).is_empty()
+      expect genes_found(ann).is_empty()
     }
   })
 }
@@ -367,7 +367,7 @@ fn replace_first_version(admin: TestClient) -> Bool {
 
 test "whoever wins a race with a correction, each verdict is on the file that's left" {
   set_time_limit(5m)
-  with_project((cy, project) => {
+  with_project((ann, project) => {
     _ = start_second_copy()
     admin = on_second(signed_in("admin"))
     file = file_of(["chr1 . CDS 3 6 . + 0 ID=t1", "chr1 . CDS 11 15 . + 2 ID=t1"])
@@ -375,7 +375,7 @@ test "whoever wins a race with a correction, each verdict is on the file that's 
     (reply, is_replaced) = simulate(
       only: [],
       () => tasks.all(
-        () => if is_import { send_file(cy, project, file) } else { send_model(cy, project) },
+        () => if is_import { send_file(ann, project, file) } else { send_model(ann, project) },
         () => replace_first_version(admin),
       ),
     )

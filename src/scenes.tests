@@ -27,22 +27,20 @@ pub fn with_server(scene: fn()) {
   test_db.run(main.main, Migrations.steps, settings: environment, scene)
 }
 
-// Runs a scene in which chr1's first version is `intact`, and cy curates a project.
+// Runs a scene in which chr1's first version is `intact`, and ann curates a project.
 pub fn with_project(scene: fn(TestClient, Str)) {
   with_server(() => {
     publish("chr1", 1, intact)
-    cy = joined("cy")
-    scene(cy, new_project(cy))
+    ann = joined("ann")
+    scene(ann, new_project(ann))
   })
 }
 
-// Runs a scene in which both of file A's references are there, and ann curates a project.
+// Like `with_project`, and chr2 is there too, which `file_a` needs.
 pub fn with_references(scene: fn(TestClient, Str)) {
-  with_server(() => {
-    publish("chr1", 1, intact)
+  with_project((ann, project) => {
     publish("chr2", 1, "TTAGGGTctacTTCAT")
-    ann = joined("ann")
-    scene(ann, new_project(ann))
+    scene(ann, project)
   })
 }
 

@@ -11,24 +11,25 @@ import ./scenes { with_project, with_references, with_server }
 with scenarios
 
 test "a curator searches by gene, annotator, status and kind of error, newest first" {
-  with_project((cy, project) => {
-    ann = recruited(cy, project, "ann", :annotator)
-    _ = send_model(ann, project, gene: "sound")
-    _ = send_model(ann, project, two_exons(0), gene: "shifted")
-    _ = send_model(cy, project, exons_on(:forward, [(3, 6, 0)]), gene: "short")
+  with_project((ann, project) => {
+    cy = recruited(ann, project, "cy", :annotator)
+    _ = send_model(cy, project, gene: "sound")
+    _ = send_model(cy, project, two_exons(0), gene: "shifted")
+    _ = send_model(ann, project, exons_on(:forward, [(3, 6, 0)]), gene: "short")
 
-    expect genes_found(cy) == ["short", "shifted", "sound"]
-    expect genes_found(cy, "gene=sound") == ["sound"]
-    expect genes_found(cy, "annotator=ann") == ["shifted", "sound"]
-    expect genes_found(cy, "status=accepted") == ["sound"]
-    expect genes_found(cy, "error=partial_codon") == ["short"]
-    expect genes_found(cy, "annotator=ann&status=rejected") == ["shifted"]
-    expect genes_found(cy, "gene=s%25").is_empty() and genes_found(cy, "gene='or'1'='1").is_empty()
-    expect cy.get("/models?error=wrong_phase").int_at("items.0.rejection.exon") == 2
-    expect cy.get("/models?status=fine").status() == 400
+    expect genes_found(ann) == ["short", "shifted", "sound"]
+    expect genes_found(ann, "gene=sound") == ["sound"]
+    expect genes_found(ann, "annotator=cy") == ["shifted", "sound"]
+    expect genes_found(ann, "status=accepted") == ["sound"]
+    expect genes_found(ann, "error=partial_codon") == ["short"]
+    expect genes_found(ann, "annotator=cy&status=rejected") == ["shifted"]
+    expect genes_found(ann, "gene=s%25").is_empty()
+      and genes_found(ann, "gene='or'1'='1").is_empty()
+    expect ann.get("/models?error=wrong_phase").int_at("items.0.rejection.exon") == 2
+    expect ann.get("/models?status=fine").status() == 400
 
-    next = cy.get("/models?limit=2").text_at("next")
-    expect genes_found(cy, "limit=2&after={next}") == ["sound"]
+    next = ann.get("/models?limit=2").text_at("next")
+    expect genes_found(ann, "limit=2&after={next}") == ["sound"]
   })
 }
 
@@ -48,15 +49,15 @@ test "a transcript is matched exactly, among the models that the caller may see"
 }
 
 test "a misspelled filter is refused, and an empty one isn't given" {
-  with_project((cy, project) => {
-    _ = send_model(cy, project)
-    misspelled = cy.get("/models?stauts=rejected")
+  with_project((ann, project) => {
+    _ = send_model(ann, project)
+    misspelled = ann.get("/models?stauts=rejected")
     expect misspelled.status() == 400
     expect misspelled.text_at("field") == "stauts"
 
-    two_unknown = cy.get("/models?gene=Ppd1&reference=&Status=accepted")
+    two_unknown = ann.get("/models?gene=Ppd1&reference=&Status=accepted")
     expect two_unknown.status() == 400 and two_unknown.text_at("field") == "reference"
-    expect genes_found(cy, "gene=&status=accepted&limit=1") == ["Ppd1"]
+    expect genes_found(ann, "gene=&status=accepted&limit=1") == ["Ppd1"]
   })
 }
 
@@ -73,13 +74,13 @@ const unmet_filters: List<(Text, Text)> = [
 ]
 
 test "each filter narrows a search just when it has a value, however its name is escaped" {
-  with_project((cy, project) => {
-    _ = send_model(cy, project)
+  with_project((ann, project) => {
+    _ = send_model(ann, project)
     for (name, value) in unmet_filters {
       for sent in [name, "%{Int(name[0]).hex(2)}{name[1..]}"] {
-        expect genes_found(cy, "{sent}={value}").is_empty()
-        expect genes_found(cy, "{sent}=") == ["Ppd1"]
-        expect cy.get("/models?{sent}=&{name}={value}").status() == 400
+        expect genes_found(ann, "{sent}={value}").is_empty()
+        expect genes_found(ann, "{sent}=") == ["Ppd1"]
+        expect ann.get("/models?{sent}=&{name}={value}").status() == 400
       }
     }
   })
@@ -139,26 +140,26 @@ test "a person's name is found in any case, and a gene's only in its own" {
 }
 
 test "an accent counts in a person's name, and its case doesn't" {
-  with_project((cy, project) => {
-    _ = send_model(cy, project)
-    _ = send_model(recruited(cy, project, "Éa", :annotator), project, gene: "hers")
+  with_project((ann, project) => {
+    _ = send_model(ann, project)
+    _ = send_model(recruited(ann, project, "Éa", :annotator), project, gene: "hers")
     expect try_password("éA", "password of Éa").text_at("name") == "Éa"
     expect try_password("Ea", "password of Éa").status() == 401
-    expect genes_found(cy, "annotator={"éA".percent_encode()}") == ["hers"]
-    expect cy.get("/models?annotator=Ea").status() == 200
-    expect genes_found(cy, "annotator=Ea").is_empty()
+    expect genes_found(ann, "annotator={"éA".percent_encode()}") == ["hers"]
+    expect ann.get("/models?annotator=Ea").status() == 200
+    expect genes_found(ann, "annotator=Ea").is_empty()
   })
 }
 
 test "more callers than there are connections can look a name up at once" {
-  with_project((cy, project) => {
-    _ = send_model(recruited(cy, project, "ann", :annotator), project)
+  with_project((ann, project) => {
+    _ = send_model(recruited(ann, project, "cy", :annotator), project)
     began_at = Clock.now()
     _ = tasks.map_index(40, i => {
       if i % 2 == 0 {
-        expect genes_found(cy, "annotator=ANN") == ["Ppd1"]
+        expect genes_found(ann, "annotator=CY") == ["Ppd1"]
       } else {
-        expect give_role(cy, project, "ANN", :annotator).status() == 204
+        expect give_role(ann, project, "CY", :annotator).status() == 204
       }
     })
 
@@ -167,28 +168,30 @@ test "more callers than there are connections can look a name up at once" {
 }
 
 test "a search covers the projects that the caller is in now, by their role in each" {
-  with_project((cy, wheat) => {
+  with_project((ann, wheat) => {
     di = joined("di")
-    (rice, oats) = (new_project(di, "Rice"), new_project(cy, "Oats"))
-    _ = send_model(cy, wheat, gene: "wheat")
-    _ = send_model(cy, oats, gene: "oats")
+    (rice, oats) = (new_project(di, "Rice"), new_project(ann, "Oats"))
+    _ = send_model(ann, wheat, gene: "wheat")
+    _ = send_model(ann, oats, gene: "oats")
     _ = send_model(di, rice, gene: "rice")
     in_rice = "project={rice.trim_prefix("/projects/")}"
 
-    expect genes_found(cy) == ["oats", "wheat"]
-    for query in [in_rice, "gene=rice", "annotator=di"] { expect genes_found(cy, query).is_empty() }
+    expect genes_found(ann) == ["oats", "wheat"]
+    for query in [in_rice, "gene=rice", "annotator=di"] {
+      expect genes_found(ann, query).is_empty()
+    }
 
-    _ = give_role(di, rice, "cy", :annotator)
-    _ = send_model(cy, rice, gene: "own")
-    expect genes_found(cy, in_rice) == ["own"]
+    _ = give_role(di, rice, "ann", :annotator)
+    _ = send_model(ann, rice, gene: "own")
+    expect genes_found(ann, in_rice) == ["own"]
 
-    _ = give_role(di, rice, "cy", :curator)
-    expect genes_found(cy, in_rice) == ["own", "rice"]
-    next = cy.get("/models?limit=1").text_at("next")
+    _ = give_role(di, rice, "ann", :curator)
+    expect genes_found(ann, in_rice) == ["own", "rice"]
+    next = ann.get("/models?limit=1").text_at("next")
 
-    _ = di.delete("{rice}/members/cy")
-    expect genes_found(cy) == ["oats", "wheat"]
-    expect genes_found(cy, "after={next}") == ["oats", "wheat"]
+    _ = di.delete("{rice}/members/ann")
+    expect genes_found(ann) == ["oats", "wheat"]
+    expect genes_found(ann, "after={next}") == ["oats", "wheat"]
   })
 }
 
