@@ -13,7 +13,7 @@ import ./samples { file_of }
 import ./scenes { count_saved, on_second, start_second_copy, with_references }
 import ./stalls { stall_submissions, stalled_import, stay_open }
 
-with scenarios
+with scenarios, db.Db = test_db.of_scene()
 
 const models_per_file = 80
 
@@ -193,13 +193,11 @@ test "no import holds off a change of access, and one that's cut off saves nothi
 
 // For this long, chr1 is being withdrawn. Then that fails.
 fn withdraw_slowly(time: Duration) {
-  with db.Pool = db.new_pool(), db.Db = test_db.of_scene() {
-    db.transaction_no_retry(tx => {
-      _ = tx.execute_and_count("delete from reference where name = 'chr1'")
-      stay_open(edit tx, time)
-      tx.rollback()
-    })
-  }
+  db.transaction_no_retry(tx => {
+    _ = tx.execute_and_count("delete from reference where name = 'chr1'")
+    stay_open(edit tx, time)
+    tx.rollback()
+  })
 }
 
 test "an import that's waiting for a withdrawal holds off nothing" {

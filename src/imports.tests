@@ -12,7 +12,7 @@ import ./scenes {
 }
 import ./stalls { stalled_import, stay_open }
 
-with scenarios
+with scenarios, db.Db = test_db.of_scene()
 
 const dry_run: Str = "version=1&dry_run=true"
 
@@ -373,12 +373,10 @@ test "a file that's sent while it's being saved is unchanged, and nobody sees ha
 
 // For this long, an import waits to check its models.
 fn lock_references(time: Duration) {
-  with db.Pool = db.new_pool(), db.Db = test_db.of_scene() {
-    db.transaction_no_retry(tx => {
-      _ = tx.execute_and_count("lock table reference")
-      stay_open(edit tx, time)
-    })
-  }
+  db.transaction_no_retry(tx => {
+    _ = tx.execute_and_count("lock table reference")
+    stay_open(edit tx, time)
+  })
 }
 
 test "someone who is removed while their file is being checked saves nothing" {

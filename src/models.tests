@@ -6,7 +6,7 @@ import ./samples { broken, exons_on, two_exons }
 import ./scenes { with_project }
 import ./transcript { Strand }
 
-with scenarios
+with scenarios, db.Db = test_db.of_scene()
 
 test "a sound model is accepted, and reads back in order along its strand" {
   with_project((ann, project) => {
@@ -94,18 +94,16 @@ test "a model that a faulty query found for the wrong person isn't shown" {
     _ = new_project(joined("out"))
     id = send_model(cy, project).int_at("id")
 
-    with db.Pool = db.new_pool(), db.Db = test_db.of_scene() {
-      author = owner_named("cy")
-      found = row.required(db.snapshot(tx => find(edit tx, author, id)))
-      for (name, may_look) in [("cy", true), ("ann", true), ("bo", false), ("out", false)] {
-        me = owner_named(name)
-        if may_look {
-          expect db.snapshot(tx => confirm_visible(edit tx, me, [found.summary.value])) succeeds
-        } else {
-          expect db.snapshot(tx => confirm_visible(edit tx, me, [
-            found.summary.value,
-          ])) fails error.Error { status: 500, .. }
-        }
+    author = owner_named("cy")
+    found = row.required(db.snapshot(tx => find(edit tx, author, id)))
+    for (name, may_look) in [("cy", true), ("ann", true), ("bo", false), ("out", false)] {
+      me = owner_named(name)
+      if may_look {
+        expect db.snapshot(tx => confirm_visible(edit tx, me, [found.summary.value])) succeeds
+      } else {
+        expect db.snapshot(tx => confirm_visible(edit tx, me, [
+          found.summary.value,
+        ])) fails error.Error { status: 500, .. }
       }
     }
   })

@@ -5,7 +5,7 @@ import server/test_db
 import ./calls { accepted, give_role, invited, joined, member_names, new_project, recruited }
 import ./scenes { with_old_project, with_server }
 
-with scenarios
+with scenarios, db.Db = test_db.of_scene()
 
 test "whoever starts a project curates it, and adds and removes its members" {
   with_server(() => {
@@ -69,15 +69,13 @@ test "no statement gives a role to an invitee" {
     ann = joined("ann")
     _ = recruited(ann, new_project(ann), "bo", :annotator)
     _ = invited("di")
-    with db.Pool = db.new_pool(), db.Db = test_db.of_scene() {
-      expect db.execute("""
-        insert into st_seat (tenant, who, role)
-        select project.id, st_member.id, 'curator' from project, st_member where st_member.name = 'di'
-        """) fails error.Error { status: 500, .. }
-      expect db.execute("""
-        update st_seat set who = (select id from st_member where name = 'di') where role = 'annotator'
-        """) fails error.Error { status: 500, .. }
-    }
+    expect db.execute("""
+      insert into st_seat (tenant, who, role)
+      select project.id, st_member.id, 'curator' from project, st_member where st_member.name = 'di'
+      """) fails error.Error { status: 500, .. }
+    expect db.execute("""
+      update st_seat set who = (select id from st_member where name = 'di') where role = 'annotator'
+      """) fails error.Error { status: 500, .. }
   })
 }
 

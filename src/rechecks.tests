@@ -9,7 +9,7 @@ import ./samples { broken, exons_on, intact }
 import ./scenes { skip, start_second_copy, with_project }
 import ./stalls { stay_open }
 
-with scenarios
+with scenarios, db.Db = test_db.of_scene()
 
 fn count_behind(version: Int) -> Int {
   test_db.rows("select checked_version from model").count(found => found[0] != some("{version}"))
@@ -133,22 +133,18 @@ test "a recheck outlasts crashes and lost replies" {
 // Meanwhile a batch can be checked, but not saved. It's an update and not just a lock, so that a
 // save which was waiting has to be sent again, and a dead copy's is lost.
 fn hold_models(time: Duration) {
-  with db.Pool = db.new_pool(), db.Db = test_db.of_scene() {
-    db.transaction_no_retry(tx => {
-      _ = tx.execute_and_count("update model set recheck = recheck")
-      stay_open(edit tx, time)
-    })
-  }
+  db.transaction_no_retry(tx => {
+    _ = tx.execute_and_count("update model set recheck = recheck")
+    stay_open(edit tx, time)
+  })
 }
 
 // Like `hold_models`, which would lose a conflict with a submission that's made meanwhile.
 fn lock_models(time: Duration) {
-  with db.Pool = db.new_pool(), db.Db = test_db.of_scene() {
-    db.transaction_no_retry(tx => {
-      _ = tx.all<Int>("select id from model for update")
-      stay_open(edit tx, time)
-    })
-  }
+  db.transaction_no_retry(tx => {
+    _ = tx.all<Int>("select id from model for update")
+    stay_open(edit tx, time)
+  })
 }
 
 test "an update isn't missed while an earlier batch is still being saved" {
@@ -256,12 +252,10 @@ test "a slow copy's verdict doesn't replace one on a newer version" {
   with_project((ann, project) => {
     _ = send_model(ann, project)
     publish("chr1", 2, broken)
-    with db.Pool = db.new_pool(), db.Db = test_db.of_scene() {
-      slow = db.snapshot(tx => check_batch(edit tx, "chr1"))
-      publish("chr1", 3, intact)
-      quick = db.snapshot(tx => check_batch(edit tx, "chr1"))
-      for batch in [quick, slow] { db.transaction(tx => save_batch("chr1", edit tx, "", batch)) }
-    }
+    slow = db.snapshot(tx => check_batch(edit tx, "chr1"))
+    publish("chr1", 3, intact)
+    quick = db.snapshot(tx => check_batch(edit tx, "chr1"))
+    for batch in [quick, slow] { db.transaction(tx => save_batch("chr1", edit tx, "", batch)) }
 
     expect count_behind(3) == 0 and genes_found(ann, "recheck_status=accepted") == ["Ppd1"]
   })
@@ -312,10 +306,8 @@ test "whatever fails, a version and its rechecks are withdrawn together or not a
   with_project((ann, project) => {
     _ = send_model(ann, project)
     publish("chr1", 2, broken)
-    with db.Pool = db.new_pool(), db.Db = test_db.of_scene() {
-      batch = db.snapshot(tx => check_batch(edit tx, "chr1"))
-      db.transaction(tx => save_batch("chr1", edit tx, "", batch))
-    }
+    batch = db.snapshot(tx => check_batch(edit tx, "chr1"))
+    db.transaction(tx => save_batch("chr1", edit tx, "", batch))
 
     admin = signed_in("admin")
     reply = simulate(() => send_withdrawal(admin, "chr1", 2))
@@ -332,12 +324,10 @@ test "a batch is checked again if its version is withdrawn or replaced before it
     publish("chr1", 2, broken)
     publish("chr1", 20, intact)
     newest = each(2, 20)
-    with db.Pool = db.new_pool(), db.Db = test_db.of_scene() {
-      stale = db.snapshot(tx => check_batch(edit tx, "chr1"))
-      unpublish("chr1", 20)
-      if newest == 20 { publish("chr1", 20, broken) }
-      db.transaction(tx => save_batch("chr1", edit tx, "", stale))
-    }
+    stale = db.snapshot(tx => check_batch(edit tx, "chr1"))
+    unpublish("chr1", 20)
+    if newest == 20 { publish("chr1", 20, broken) }
+    db.transaction(tx => save_batch("chr1", edit tx, "", stale))
 
     expect_rechecked(newest)  // The night is still an hour away.
     expect ann.get(path).text_at("recheck.status") == "rejected"

@@ -10,7 +10,7 @@ import ./scenes { on_second, skip, start_second_copy, with_project, with_server 
 import ./stalls { stall_submissions }
 import ./transcript { Exon, Strand }
 
-with scenarios
+with scenarios, db.Db = test_db.of_scene()
 
 test "the admin adds versions, which anyone who is signed in can list" {
   with_server(() => {
@@ -45,12 +45,7 @@ test "a version never changes" {
   with_server(() => {
     publish("chr1", 1, "ACGT")
     expect upload(signed_in("admin"), "chr1", 1, "TTTTT").status() == 409
-    with db.Pool = db.new_pool(), db.Db = test_db.of_scene() {
-      expect db.execute("update reference set bases = 'TTTTT'") fails error.Error {
-        status: 500,
-        ..,
-      }
-    }
+    expect db.execute("update reference set bases = 'TTTTT'") fails error.Error { status: 500, .. }
 
     expect signed_in("admin").get("/references").int_at("items.0.length") == 4
   })
@@ -114,27 +109,25 @@ type Stage = inserting | committing
 
 // For this long, an upload of version 3 waits when it comes to that stage.
 fn stall_version_three(stage: Stage, time: Duration) {
-  with db.Pool = db.new_pool(), db.Db = test_db.of_scene() {
-    _ = db.execute("""
-      create function stall() returns trigger language plpgsql
-      as 'begin perform pg_advisory_xact_lock(0); return new; end'
+  _ = db.execute("""
+    create function stall() returns trigger language plpgsql
+    as 'begin perform pg_advisory_xact_lock(0); return new; end'
+    """)
+  _ = match stage {
+    :inserting => db.execute("""
+      create trigger stall before insert on reference
+      for each row when (new.version = 3) execute function stall()
       """)
-    _ = match stage {
-      :inserting => db.execute("""
-        create trigger stall before insert on reference
-        for each row when (new.version = 3) execute function stall()
-        """)
-      :committing => db.execute("""
-        create constraint trigger stall after insert on reference initially deferred
-        for each row when (new.version = 3) execute function stall()
-        """)
-    }
-
-    db.transaction_no_retry(tx => {
-      _ = tx.execute_one<Text>("select pg_advisory_xact_lock(0)::text")
-      wait(time)
-    })
+    :committing => db.execute("""
+      create constraint trigger stall after insert on reference initially deferred
+      for each row when (new.version = 3) execute function stall()
+      """)
   }
+
+  db.transaction_no_retry(tx => {
+    _ = tx.execute_one<Text>("select pg_advisory_xact_lock(0)::text")
+    wait(time)
+  })
 }
 
 test "a slow upload is never stored after a higher version" {
@@ -200,15 +193,13 @@ test "an excerpt is cut from the version that's named" (
     for (name, version) in [("chr1", 3), ("chr2", 2)] { publish(name, version, "YYY") }
 
     whole = fasta.bytes.upper_ascii()
-    with db.Pool = db.new_pool(), db.Db = test_db.of_scene() {
-      for (spans, strand) in models {
-        exons = spaced_exons(spans, strand)
-        bases = exons.flat_map(
-          exon => copy whole[min(exon.start - 1, whole.size)..min(exon.end, whole.size)]
-        )
-        expect db.snapshot(tx => fetch_excerpt(edit tx, Transcript(exons), "chr1", 2))
-          == Excerpt { name: "chr1", version: 2, length: whole.size, bases }
-      }
+    for (spans, strand) in models {
+      exons = spaced_exons(spans, strand)
+      bases = exons.flat_map(
+        exon => copy whole[min(exon.start - 1, whole.size)..min(exon.end, whole.size)]
+      )
+      expect db.snapshot(tx => fetch_excerpt(edit tx, Transcript(exons), "chr1", 2))
+        == Excerpt { name: "chr1", version: 2, length: whole.size, bases }
     }
   })
 }

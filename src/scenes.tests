@@ -4,6 +4,9 @@
 // - calls.tests calls the routes.
 // - samples.tests has sequences, exons and files.
 // - stalls.tests holds the server up, so that something can happen partway through a request.
+//
+// A file has `with db.Db = test_db.of_scene()` if its tests call `db` themselves, or through a
+// stall or `with_old_project`.
 import sql
 import server/db { Schema }
 import server/scenarios {
@@ -50,12 +53,10 @@ pub fn with_old_project(step_count: Int, rows: Sql, scene: fn(TestClient, Str)) 
   steps = Migrations.steps[..step_count]
   test_db.run(main.main, steps, settings: environment, inserts: [rows], () => {
     ann = joined("ann")
-    with db.Pool = db.new_pool(), db.Db = test_db.of_scene() {
-      _ = db.execute("""
-        insert into st_seat (tenant, who, role)
-        select 'tenant:old', id, 'curator' from st_member where name = 'ann'
-        """)
-    }
+    _ = db.execute("""
+      insert into st_seat (tenant, who, role)
+      select 'tenant:old', id, 'curator' from st_member where name = 'ann'
+      """)
 
     scene(ann, "/projects/tenant:old")
   })

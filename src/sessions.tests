@@ -1,11 +1,12 @@
 import tasks
 import server/scenarios { Call, Reply, kill, served_routes, start, wait }
+import server/test_db
 import ./calls { give_role, is_signed_in, joined, new_project, send_file, signed_in, try_password }
 import ./samples { file_a }
 import ./scenes { with_references, with_server }
 import ./stalls { stalled_import }
 
-with scenarios
+with scenarios, db.Db = test_db.of_scene()
 
 test "only the right password signs someone in" {
   with_server(() => {

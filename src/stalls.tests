@@ -2,7 +2,6 @@
 import tasks
 import server/db { Tx }
 import server/scenarios { Reply, TestClient, wait }
-import server/test_db
 import ./calls { send_file }
 import ./samples { three_models }
 
@@ -17,37 +16,33 @@ pub fn stay_open(edit tx: Tx, time: Duration) {
 
 // For this long, a submission waits when it has its verdict and comes to insert its row.
 pub fn stall_submissions(time: Duration) {
-  with db.Pool = db.new_pool(), db.Db = test_db.of_scene() {
-    _ = db.execute("""
-      create function stall() returns trigger language plpgsql
-      as 'begin perform pg_advisory_xact_lock(0); return new; end'
-      """)
-    _ = db.execute(
-      "create trigger stall before insert on model for each row execute function stall()"
-    )
-    db.transaction_no_retry(tx => {
-      _ = tx.execute_one<Text>("select pg_advisory_xact_lock(0)::text")
-      wait(time)
-    })
-  }
+  _ = db.execute("""
+    create function stall() returns trigger language plpgsql
+    as 'begin perform pg_advisory_xact_lock(0); return new; end'
+    """)
+  _ = db.execute(
+    "create trigger stall before insert on model for each row execute function stall()"
+  )
+  db.transaction_no_retry(tx => {
+    _ = tx.execute_one<Text>("select pg_advisory_xact_lock(0)::text")
+    wait(time)
+  })
 }
 
 // For this long, an import waits when it has inserted t1 and comes to t2.
 fn stall_second_model(time: Duration) {
-  with db.Pool = db.new_pool(), db.Db = test_db.of_scene() {
-    _ = db.execute("""
-      create function stall() returns trigger language plpgsql
-      as 'begin perform pg_advisory_xact_lock(0); return new; end'
-      """)
-    _ = db.execute("""
-      create trigger stall before insert on model
-      for each row when (new.transcript = 't2') execute function stall()
-      """)
-    db.transaction_no_retry(tx => {
-      _ = tx.execute_one<Text>("select pg_advisory_xact_lock(0)::text")
-      stay_open(edit tx, time)
-    })
-  }
+  _ = db.execute("""
+    create function stall() returns trigger language plpgsql
+    as 'begin perform pg_advisory_xact_lock(0); return new; end'
+    """)
+  _ = db.execute("""
+    create trigger stall before insert on model
+    for each row when (new.transcript = 't2') execute function stall()
+    """)
+  db.transaction_no_retry(tx => {
+    _ = tx.execute_one<Text>("select pg_advisory_xact_lock(0)::text")
+    stay_open(edit tx, time)
+  })
 }
 
 // Returns the reply to an import of `three_models` that's held up partway, while `meanwhile` runs.
