@@ -11,7 +11,7 @@ import ./calls {
 }
 import ./samples { file_of }
 import ./scenes { count_saved, on_second, start_second_copy, with_references }
-import ./stalls { stall_submissions, stalled_import, stay_open }
+import ./stalls { send_stalled, stalled_import }
 
 with scenarios, db.Db = test_db.of_scene()
 
@@ -191,26 +191,14 @@ test "no import holds off a change of access, and one that's cut off saves nothi
   })
 }
 
-// For this long, chr1 is being withdrawn. Then that fails.
-fn withdraw_slowly(time: Duration) {
-  db.transaction_no_retry(tx => {
-    _ = tx.execute_and_count("delete from reference where name = 'chr1'")
-    stay_open(edit tx, time)
-    tx.rollback()
-  })
-}
-
 test "an import that's waiting for a withdrawal holds off nothing" {
   with_references((ann, project) => {
     (cy, lab) = (recruited(ann, project, "cy", :annotator), signed_in("cy"))
-    (_, late, _) = tasks.all(
-      () => withdraw_slowly(5s),
+    late = send_stalled(
+      :withdrawing_chr1,
+      5s,
+      () => send_file(cy, project),
       () => {
-        wait(500ms)
-        send_file(cy, project)
-      },
-      () => {
-        wait(1s)
         expect answered_within(1s, () => lab.delete("/sessions/current")) == 204
         expect answered_within(1s, () => give_role(ann, project, "cy", :curator)) == 204
       },
@@ -246,14 +234,11 @@ test "an outsider doesn't wait, however many changes to members are sent, and to
 test "a submission that's under way isn't saved after its sender is removed" {
   with_references((ann, project) => {
     cy = recruited(ann, project, "cy", :annotator)
-    (_, late, _) = tasks.all(
-      () => stall_submissions(2s),
+    late = send_stalled(
+      :inserting_model,
+      2s,
+      () => send_model(cy, project),
       () => {
-        wait(500ms)
-        send_model(cy, project)
-      },
-      () => {
-        wait(1s)
         expect answered_within(500ms, () => ann.delete("{project}/members/cy")) == 204
       },
     )

@@ -10,7 +10,7 @@ import ./samples { broken, file_a, file_of, intact, lines_of_a, three_models }
 import ./scenes {
   count_saved, on_second, skip, start_second_copy, with_old_project, with_references,
 }
-import ./stalls { stalled_import, stay_open }
+import ./stalls { send_stalled, stalled_import }
 
 with scenarios, db.Db = test_db.of_scene()
 
@@ -371,30 +371,17 @@ test "a file that's sent while it's being saved is unchanged, and nobody sees ha
   })
 }
 
-// For this long, an import waits to check its models.
-fn lock_references(time: Duration) {
-  db.transaction_no_retry(tx => {
-    _ = tx.execute_and_count("lock table reference")
-    stay_open(edit tx, time)
-  })
-}
-
 test "someone who is removed while their file is being checked saves nothing" {
   with_references((ann, project) => {
     (cy, query) = (recruited(ann, project, "cy", :annotator), each("version=1", dry_run))
-    (_, late, removal) = tasks.all(
-      () => lock_references(3s),
-      () => {
-        wait(500ms)
-        send_file(cy, project, query: query)
-      },
-      () => {
-        wait(1s)
-        ann.delete("{project}/members/cy")
-      },
+    late = send_stalled(
+      :reading_references,
+      3s,
+      () => send_file(cy, project, query: query),
+      () => { expect ann.delete("{project}/members/cy").status() == 204 },
     )
 
-    expect removal.status() == 204 and late.status() == 404 and count_saved() == 0
+    expect late.status() == 404 and count_saved() == 0
   })
 }
 

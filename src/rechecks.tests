@@ -7,7 +7,7 @@ import ./calls {
 }
 import ./samples { broken, exons_on, intact }
 import ./scenes { skip, start_second_copy, with_project }
-import ./stalls { stay_open }
+import ./stalls { hold_up }
 
 with scenarios, db.Db = test_db.of_scene()
 
@@ -130,23 +130,6 @@ test "a recheck outlasts crashes and lost replies" {
   })
 }
 
-// Meanwhile a batch can be checked, but not saved. It's an update and not just a lock, so that a
-// save which was waiting has to be sent again, and a dead copy's is lost.
-fn hold_models(time: Duration) {
-  db.transaction_no_retry(tx => {
-    _ = tx.execute_and_count("update model set recheck = recheck")
-    stay_open(edit tx, time)
-  })
-}
-
-// Like `hold_models`, which would lose a conflict with a submission that's made meanwhile.
-fn lock_models(time: Duration) {
-  db.transaction_no_retry(tx => {
-    _ = tx.all<Int>("select id from model for update")
-    stay_open(edit tx, time)
-  })
-}
-
 test "an update isn't missed while an earlier batch is still being saved" {
   with_project((ann, project) => {
     _ = send_model(ann, project)
@@ -156,7 +139,7 @@ test "an update isn't missed while an earlier batch is still being saved" {
 
     // The server catches up on last night just before this one begins.
     _ = tasks.all(
-      () => hold_models(15s),
+      () => hold_up(:losing_rechecks, 15s),
       () => {
         start([])
         wait(1s)
@@ -199,7 +182,7 @@ test "a copy finishes the batch that another died with" {
     wait(1h)
 
     _ = tasks.all(
-      () => hold_models(3s),
+      () => hold_up(:losing_rechecks, 3s),
       () => {
         doomed = start_second_copy()
         wait(1s)
@@ -229,7 +212,7 @@ test "nobody waits for slow rechecks, however many references were updated" {
     update_references(ann, project, each(1, 20, 60))
     skip(59m + 50s)
     _ = tasks.all(
-      () => lock_models(30s),
+      () => hold_up(:saving_rechecks, 30s),
       () => {
         wait(22s)
         expect not test_db.rows("select id from st_jobs where status = 'running'").is_empty()
@@ -340,7 +323,7 @@ test "a withdrawal waits for a batch that's being saved, and removes its recheck
     publish("chr1", 20, broken)
     skip(59m + 50s)
     _ = tasks.all(
-      () => lock_models(30s),
+      () => hold_up(:saving_rechecks, 30s),
       () => {
         wait(22s)
         expect test_db.rows("select status from st_jobs") == [[some("running")]]

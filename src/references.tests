@@ -7,7 +7,7 @@ import ./calls {
 }
 import ./samples { broken, exons_on, file_of, intact, two_exons }
 import ./scenes { on_second, skip, start_second_copy, with_project, with_server }
-import ./stalls { stall_submissions }
+import ./stalls { Stall, send_stalled }
 import ./transcript { Exon, Strand }
 
 with scenarios, db.Db = test_db.of_scene()
@@ -105,53 +105,25 @@ test "of uploads that race on two copies, the lower is stored first or not at al
   })
 }
 
-type Stage = inserting | committing
-
-// For this long, an upload of version 3 waits when it comes to that stage.
-fn stall_version_three(stage: Stage, time: Duration) {
-  _ = db.execute("""
-    create function stall() returns trigger language plpgsql
-    as 'begin perform pg_advisory_xact_lock(0); return new; end'
-    """)
-  _ = match stage {
-    :inserting => db.execute("""
-      create trigger stall before insert on reference
-      for each row when (new.version = 3) execute function stall()
-      """)
-    :committing => db.execute("""
-      create constraint trigger stall after insert on reference initially deferred
-      for each row when (new.version = 3) execute function stall()
-      """)
-  }
-
-  db.transaction_no_retry(tx => {
-    _ = tx.execute_one<Text>("select pg_advisory_xact_lock(0)::text")
-    wait(time)
-  })
-}
-
 test "a slow upload is never stored after a higher version" {
   with_server(() => {
     admin = signed_in("admin")
-    (stage, older) = (each(Stage.all), each(Older.left_out, Older.allowed))
-    (_, lower, seen) = tasks.all(
-      () => stall_version_three(stage, 2s),
-      () => {
-        wait(500ms)
-        upload(admin, "chr1", 3, "ACGT")
-      },
-      () => {
-        wait(1s)
-        overtake(admin, older)
-      },
+    stall = each(Stall.inserting_version_three, Stall.committing_version_three)
+    older = each(Older.left_out, Older.allowed)
+    var seen = List<(Text, Int)>()
+    lower = send_stalled(
+      stall,
+      2s,
+      () => upload(admin, "chr1", 3, "ACGT"),
+      () => { seen = overtake(admin, older) },
     )
 
     expect listed(admin) == seen
-    match stage {
-      :inserting => expect seen == [("chr1", 20)]
-        and lower.status() == 409
-        and lower.text_at("code") == "not_newest"
-      :committing => expect seen == [("chr1", 3), ("chr1", 20)] and lower.status() == 201
+    if stall is :inserting_version_three {
+      expect seen == [("chr1", 20)]
+      expect lower.status() == 409 and lower.text_at("code") == "not_newest"
+    } else {
+      expect seen == [("chr1", 3), ("chr1", 20)] and lower.status() == 201
     }
   })
 }
@@ -322,14 +294,11 @@ test "of withdrawals that race on two copies, one succeeds, and neither copy has
 test "a slow submission never keeps its verdict on a file that's been withdrawn" {
   with_project((ann, project) => {
     is_replaced = each(false, true)
-    (_, late, _) = tasks.all(
-      () => stall_submissions(2s),
+    late = send_stalled(
+      :inserting_model,
+      2s,
+      () => send_model(ann, project),
       () => {
-        wait(500ms)
-        send_model(ann, project)
-      },
-      () => {
-        wait(1s)
         unpublish("chr1", 1)
         if is_replaced { publish("chr1", 1, broken) }
       },
