@@ -57,9 +57,12 @@ pub fn give_role(curator: TestClient, project: Str, name: Str, role: Role) -> Re
   curator.put("{project}/members/{name.percent_encode()}", body)
 }
 
+pub fn names_in(page: Reply) -> List<Text> {
+  List.filled_by(page.int_at("items.size"), i => page.text_at("items.{i}.name"))
+}
+
 pub fn member_names(member: TestClient, project: Str) -> List<Text> {
-  reply = member.get("{project}/members")
-  List.filled_by(reply.int_at("items.size"), i => reply.text_at("items.{i}.name"))
+  names_in(member.get("{project}/members"))
 }
 
 // Returns someone who has a new account, and this role in the project.
