@@ -21,15 +21,15 @@ import ./models
 import ./people
 import ./projects
 import ./rechecks
-import ./references
 import ./search
 import ./sessions
+import ./uploads
 
 // The library knows a role by its number. Everyone else has 0.
 const admin_role = 1
 
 // Nothing else changes which versions there are.
-claim never uses access.editable_references except [references.add_version, references.withdraw]
+claim never uses access.editable_references except [uploads.add_version, uploads.withdraw]
 
 // No route can add a model without the claims on `check` and `save`.
 claim never uses access.own_models except [models.save, models.save_all]
@@ -49,7 +49,7 @@ fn add_routes(edit router: http.Router<Text>, local: Zone) {
   people.add_routes(edit router)
   sessions.add_routes(edit router)
   projects.add_routes(edit router)
-  references.add_routes(edit router)
+  uploads.add_routes(edit router)
   models.add_routes(edit router)
   imports.add_routes(edit router)
   search.add_routes(edit router)
