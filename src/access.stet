@@ -12,7 +12,6 @@ import server/owned
 import server/row_ids
 import server/tables { Admits, OfTenant }
 import server/verbs
-import ./references { Upload }
 
 // ## Callers
 // A role is held in one project. Whoever isn't in the path's project gets 404.
@@ -124,20 +123,8 @@ pub fn editable_references(_: Staff<Text>) -> sql.Writable<References, sql.Every
   References.rows()
 }
 
-// What to do about a version that's being withdrawn.
-pub type IfBusy = wait | skip
-
-// Returns what's now stored under these names and numbers, which can't be withdrawn until the
-// commit. The statement is here because a lock needs rows that could be written.
-pub fn lock_versions(edit tx: Tx, wanted: [Upload], if_busy: IfBusy) -> List<Upload> {
-  (names, versions) = (wanted.map(upload => upload.name), wanted.map(upload => upload.version))
-  rows = References.rows()
-    .where("(name, version) in (select * from unnest({names}::text[], {versions}::bigint[]))")
-  match if_busy {
-    :wait => tx.all<Upload>("select name, version, md5 from {rows} for key share")
-    :skip => tx.all<Upload>("select name, version, md5 from {rows} for key share skip locked")
-  }
-}
+// A lock needs rows that could be written. main.stet lets only `references.hold` have these.
+pub fn lockable_references() -> sql.Writable<References, sql.Everyone> { References.rows() }
 
 // ## Models
 

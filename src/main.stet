@@ -24,12 +24,14 @@ import ./rechecks
 import ./search
 import ./sessions
 import ./uploads
+import ./references
 
 // The library knows a role by its number. Everyone else has 0.
 const admin_role = 1
 
 // Nothing else changes which versions there are.
 claim never uses access.editable_references except [uploads.add_version, uploads.withdraw]
+claim never uses access.lockable_references except [references.hold]
 
 // No route can add a model without the claims on `check` and `save`.
 claim never uses access.own_models except [models.save, models.save_all]

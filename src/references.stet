@@ -5,7 +5,7 @@ import error
 import sql { Row }
 import server/db { Tx }
 import server/row
-import ./access { IfBusy }
+import ./access
 import ./splice { Excerpt }
 import ./transcript { Transcript }
 
@@ -19,31 +19,6 @@ pub fn newest_version(edit tx: Tx, name: Str) -> Int {
       "select version from {access.references()} where name = {name} order by version desc limit 1"
     )
   )
-}
-
-// Which file a version was. Its name and number aren't enough, since a withdrawal frees them.
-pub data Upload is Row { name: Text, version: Int, md5: Text }
-
-// Returns one for each of these references that has that version.
-pub fn find_uploads(edit tx: Tx, names: [Text], version: Int) -> List<Upload> {
-  tx.all<Upload>("""
-    select name, version, md5 from {access.references()}
-    where name = any({names}) and version = {version}
-    """)
-}
-
-// Says whether they're all still stored. If so, a withdrawal of one waits for this transaction.
-// Call it before saving verdicts that were reached in an earlier one. With `:skip`, one that's
-// being withdrawn counts as gone.
-pub fn hold(edit tx: Tx, uploads: [Upload], if_busy: IfBusy) -> Bool {
-  claim if succeeds and result {
-    any access.lock_versions(_, _, _) returned locked {
-      every upload in uploads { locked.has(upload) }
-    }
-  }
-
-  stored = Set.of(access.lock_versions(edit tx, uploads, if_busy))
-  uploads.all(upload => stored.has(upload))
 }
 
 // Returns none if there's no such version. No proof sees what a statement returns, so this one's
@@ -66,4 +41,46 @@ pub fn fetch_excerpt(edit tx: Tx, model: Transcript, name: Str, version: Int) ->
   }
 
   excerpt
+}
+
+// ## Holding an upload
+
+// Which file a version was. Its name and number aren't enough, since a withdrawal frees them.
+pub data Upload is Row { name: Text, version: Int, md5: Text }
+
+// Returns one for each of these references that has that version.
+pub fn find_uploads(edit tx: Tx, names: [Text], version: Int) -> List<Upload> {
+  tx.all<Upload>("""
+    select name, version, md5 from {access.references()}
+    where name = any({names}) and version = {version}
+    """)
+}
+
+// What to do about a version that's being withdrawn.
+pub type IfBusy = wait | skip
+
+// Returns what's now stored under these names and numbers, which can't be withdrawn until the
+// commit.
+fn lock_versions(edit tx: Tx, wanted: [Upload], if_busy: IfBusy) -> List<Upload> {
+  (names, versions) = (wanted.map(upload => upload.name), wanted.map(upload => upload.version))
+  rows = access.lockable_references()
+    .where("(name, version) in (select * from unnest({names}::text[], {versions}::bigint[]))")
+  match if_busy {
+    :wait => tx.all<Upload>("select name, version, md5 from {rows} for key share")
+    :skip => tx.all<Upload>("select name, version, md5 from {rows} for key share skip locked")
+  }
+}
+
+// Says whether they're all still stored. If so, a withdrawal of one waits for this transaction.
+// Call it before saving verdicts that were reached in an earlier one. With `:skip`, one that's
+// being withdrawn counts as gone.
+pub fn hold(edit tx: Tx, uploads: [Upload], if_busy: IfBusy) -> Bool {
+  claim if succeeds and result {
+    any lock_versions(_, _, _) returned locked {
+      every upload in uploads { locked.has(upload) }
+    }
+  }
+
+  stored = Set.of(lock_versions(edit tx, uploads, if_busy))
+  uploads.all(upload => stored.has(upload))
 }
