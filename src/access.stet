@@ -12,6 +12,7 @@ import server/owned
 import server/row_ids
 import server/tables { Admits, OfTenant }
 import server/verbs
+import ./turns
 
 // ## Callers
 // A role is held in one project. Whoever isn't in the path's project gets 404.
@@ -42,19 +43,15 @@ pub fn admit_again(edit tx: Tx, member: Member) -> Member {
   Member { project, me: member.me, caller: member.caller }
 }
 
-// Like `admit_again`, and a change to their membership then waits for the commit. It's an advisory
-// lock because those are granted in order, so whoever keeps saving can't hold off a change.
+// Like `admit_again`, and a change to their membership then waits for the commit.
 pub fn hold_seat(edit tx: Tx, member: Member) -> Member {
-  key = seat_key(member.project, member.me.id)
-  tx.execute("select pg_advisory_xact_lock_shared(hashtextextended({key}, 0))")
+  turns.share_seat(edit tx, member.project.id, member.me.id)
   held = admit_again(edit tx, member)
 
   // A serializable transaction reads the seat as it once was. If that has changed, this reruns it.
   tx.execute("select from {Seats.writable(held.project)} where who = {held.me.id} for share")
   held
 }
-
-fn seat_key(project: owned.Tenant, who: Str) -> Text { "{who} in {project.id}" }
 
 pub check Curator { project: owned.Tenant, pub readonly caller: SignedIn<Text> }
 
@@ -104,7 +101,7 @@ pub fn seats(member: Member) -> sql.Rows<Seats> { Seats.readable(member.project)
 
 // Waits for any transaction that holds this person's seat, and returns it to be changed or added.
 pub fn editable_seat(edit tx: Tx, curator: Curator, who: Str) -> sql.Writable<Seats> {
-  tx.execute("select pg_advisory_xact_lock(hashtextextended({seat_key(curator.project, who)}, 0))")
+  turns.take_seat(edit tx, curator.project.id, who)
   Seats.writable(curator.project).restrict_to("who = {who}")
 }
 

@@ -5,8 +5,6 @@ import sql { Row }
 import tasks
 import server/db { Tx }
 import server/http { Later, Request }
-import server/row
-import server/slots
 import server/verbs { Verbs }
 import ./access { Member }
 import ./drafts { Draft, Reading }
@@ -16,6 +14,7 @@ import ./parameters
 import ./references { Upload, Version }
 import ./sessions
 import ./transcript { Exon }
+import ./turns
 import ./verdict { Rejection, Status }
 
 const limits = http.Options { max_body: 20_000_000, memory: 1 << 30, cpu: 5s, time_limit: 10m }
@@ -186,23 +185,17 @@ fn save_all(member: Member, edit tx: Tx, checked: CheckedFile) -> List<Outcome>?
   outcomes
 }
 
-// One person's imports take turns to save, on all copies, so each sees what those before it saved.
-// The turn lasts until the commit.
-fn try_turn(edit tx: Tx, member: Member) -> Bool {
-  row.required(
-    tx.execute_one<Bool>(
-      "select pg_try_advisory_xact_lock(hashtextextended({member.account().id}, 0))"
-    )
-  )
-}
-
 // Ending a sign-in waits for each of that person's transactions that has begun. So an import waits
 // for its turn between transactions, and only the one that's saving is ever in the way.
 fn save_in_turn(member: Member, checked: CheckedFile) -> List<Outcome>? {
   loop {
     // If these were serializable, large imports would conflict even in different projects.
     turn = db.read_committed(tx => {
-      if try_turn(edit tx, member) { some(save_all(member, edit tx, checked)) } else { none }
+      if turns.try_import_turn(edit tx, member.account().id) {
+        some(save_all(member, edit tx, checked))
+      } else {
+        none
+      }
     })
 
     if turn is some(saved) { return saved }
@@ -247,14 +240,7 @@ fn import_file(member: Member, request: Request, given: Later<Options>, file: ht
   parameters.refuse_unknown(request, "an import has no such parameter", is_parameter)
   options = given.read()
 
-  // A running import holds one of this copy's 16 connections, and other requests need the rest.
-  outcomes = slots.run_when_free(
-    "imports",
-    () => 4,
-    5m,
-    () => run(member, request, options, file.bytes),
-  ) else fail error.unavailable("too many imports are waiting")
-
+  outcomes = turns.run_import(() => run(member, request, options, file.bytes))
   Report {
     accepted: outcomes.count(model => model.status is :accepted),
     rejected: outcomes.count(model => model.status is :rejected),

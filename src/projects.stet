@@ -9,10 +9,10 @@ import server/members_sql
 import server/owned
 import server/row
 import server/row_ids { Id }
-import server/slots
 import server/verbs { Verbs }
 import ./access { Curator, Member, Projects, Role }
 import ./sessions
+import ./turns
 
 pub fn add_routes(edit router: http.Router<Text>) {
   router.change("POST /projects", add_project)
@@ -27,9 +27,8 @@ pub fn add_routes(edit router: http.Router<Text>) {
   })
 }
 
-// Changes to a project's members wait for its lock, and each holds one of this copy's 16
-// connections as it does. So they go one at a time. A handler can't see to that, since a `Curator`
-// takes the lock before the handler runs.
+// Has each change to a project's members wait for its turn. A handler can't see to that, since a
+// `Curator` takes a connection and the project's lock before the handler runs.
 pub data MemberChangesInTurn { max_body: Size }
 
 pub MemberChangesInTurn is http.Order<Text> {
@@ -44,9 +43,8 @@ pub MemberChangesInTurn is http.Order<Text> {
     arrived.require_caller()
     arrived.read_body(steps, @max_body)
 
-    key = "members of {arrived.values(route)[0].1}"
-    slots.run_when_free(key, () => 1, 5m, () => arrived.run(steps, route))
-      else fail error.unavailable("too many changes to these members are waiting")
+    project = copy arrived.values(route)[0].1
+    turns.run_member_change(project, () => arrived.run(steps, route))
   }
 }
 

@@ -10,6 +10,7 @@ import server/row
 import ./access
 import ./references { Upload }
 import ./transcript { Exon, Transcript }
+import ./turns
 import ./verdict { Verdict }
 
 const hour_of_night = 2
@@ -36,9 +37,9 @@ fn queue_updated(edit tx: Tx) {
   for reference in updated { Batches {}.add(edit tx, reference, "") }
 }
 
-// Each running job holds one of this copy's 16 connections, and requests need the rest.
 pub fn run_batches() {
-  Batches {}.run(:exact, try_batch, save_batch, jobs.Options { max_concurrent: 4 })
+  options = jobs.Options { max_concurrent: turns.recheck_batches_at_once }
+  Batches {}.run(:exact, try_batch, save_batch, options)
 }
 
 fn try_batch(reference: Text, _: jobs.Job<Text>) -> Batch {

@@ -12,6 +12,7 @@ import ./dna
 import ./rechecks
 import ./references { ReferenceName, Version }
 import ./sessions
+import ./turns
 
 // The longest human chromosome has 249 million, and one statement can send at most 256 MB.
 const max_bases = 256_000_000
@@ -87,10 +88,8 @@ fn add_version(
       """)
       else fail error.conflict("That version exists already.", code: "version_exists")
 
-    // A reference's uploads take turns from here until they commit, so the newest stays the newest.
-    _ = tx.execute_one<Text>(
-      "select pg_advisory_xact_lock(hashtext(current_schema() || {name}))::text"
-    )
+    // No other upload of it can commit from here on, so the newest stays the newest.
+    turns.take_upload_turn(edit tx, name)
     newest = references.newest_version(edit tx, name)
     if version < newest and options.older != "true" {
       fail error.conflict(
