@@ -18,6 +18,14 @@ pub fn add_routes(edit router: http.Router<Text>) {
   router.change("POST /projects", add_project)
   router.read("GET /projects", list_projects)
   router.read("GET /projects/:project/members", list_members)
+  add_member_changes(edit router)
+}
+
+const member_path: Str = "/projects/:project/members/:name"
+
+fn add_member_changes(edit router: http.Router<Text>) {
+  // `MemberChangesInTurn` knows these by their path, and a route can't be written with a constant.
+  claim before http.Router.adds(_, route, _) { route.text.ends_with(" {member_path}") }
 
   // With a time limit, those that are waiting their turn don't take other requests' places.
   router.with(http.Options { time_limit: 10m }, group => {
@@ -35,17 +43,21 @@ pub MemberChangesInTurn is http.Order<Text> {
   fn answer(self, edit arrived: http.Arrived<Text>, steps: http.OrderSteps<Text>) -> http.Response {
     arrived.require_path()
     route = arrived.require_route()
-    if arrived.pattern(route) != "/projects/:project/members/:name" {
-      return arrived.run(steps, route)
-    }
+    if arrived.pattern(route) != member_path { return arrived.run(steps, route) }
 
     // Neither a stranger nor a slow body may hold the turn.
     arrived.require_caller()
     arrived.read_body(steps, @max_body)
 
-    project = copy arrived.values(route)[0].1
+    project = project_in(arrived.values(route))
     turns.run_member_change(project, () => arrived.run(steps, route))
   }
+}
+
+fn project_in(path_values: [(Str, Str)]) -> Text {
+  (_, project) = path_values.first_where(((name, _)) => name == "project")
+    else panic("member_path has a :project")
+  project
 }
 
 type ProjectName = Text where 1 <= it.char_count() <= 200
