@@ -4,9 +4,9 @@ import ./models { Exons, Gene, TranscriptId }
 import ./references { ReferenceName }
 import ./transcript { Exon }
 
-pub const max_models = 5_000
-pub const max_exons = 100_000
-pub const max_coding_length = 20_000_000
+pub const max_models_per_file = 5_000
+pub const max_exons_per_file = 100_000
+pub const max_coding_length_per_file = 20_000_000
 
 // The exons are in the file's order, and `lines` has the number of each one's line.
 pub data Draft {
@@ -91,7 +91,9 @@ type Coding {
 }
 
 fn Coding.is_too_large(self) -> Bool {
-  @groups.size > max_models or @exon_count > max_exons or @length > max_coding_length
+  @groups.size > max_models_per_file
+    or @exon_count > max_exons_per_file
+    or @length > max_coding_length_per_file
 }
 
 fn Coding.join(edit self, transcript: Str, place: Size) {

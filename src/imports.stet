@@ -39,7 +39,7 @@ fn read_file(file: [u8]) -> Reading {
       drafts.BadFile(:no_cds) => error.bad_request("The file has no CDS.", code: "bad_gff3")
       drafts.BadFile(:too_large) => error.new(
         413,
-        "A file may have at most {drafts.max_models} models, {drafts.max_exons} exons and {drafts.max_coding_length} coding bases.",
+        "A file may have at most {drafts.max_models_per_file} models, {drafts.max_exons_per_file} exons and {drafts.max_coding_length_per_file} coding bases.",
       )
     }
   }
@@ -61,8 +61,7 @@ fn check_draft(edit tx: Tx, draft: Draft, version: Version) -> Candidate {
 
   new = Submission { gene: draft.gene, reference: draft.reference, version, exons: draft.exons }
   checked = models.check(edit tx, new, draft.transcript) catch Refusal(refusal) {
-    code: error.Sentence = if refusal is :no_reference { "no_reference" } else { "bad_gff3" }
-    fail refuse_at(draft.lines[0], refusal.reason(), code)
+    fail refuse_at(draft.lines[0], refusal.reason(), refusal.code(otherwise: "bad_gff3"))
   }
 
   Candidate { draft, checked }

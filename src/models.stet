@@ -15,8 +15,8 @@ import ./transcript { Exon, Malformed, Transcript }
 import ./verdict { Rejection, Status, Verdict }
 
 // Titin has 363 exons and about 108,000 coding bases.
-const max_exons = 5_000
-const max_coding_length = 1_000_000
+const max_exons_per_model = 5_000
+const max_coding_length_per_model = 1_000_000
 
 pub fn add_routes(edit router: http.Router<Text>) {
   router.with(http.Options { max_body: 1 << 20 }, group => {
@@ -28,7 +28,7 @@ pub fn add_routes(edit router: http.Router<Text>) {
 
 pub type Gene = Text where 1 <= it.char_count() <= 200
 pub type TranscriptId = Text where 1 <= it.char_count() <= 200
-pub type Exons = List<Exon> where it.size <= max_exons
+pub type Exons = List<Exon> where it.size <= max_exons_per_model
 
 pub data Submission is Json { gene: Gene, reference: ReferenceName, version: Version, exons: Exons }
 
@@ -40,9 +40,14 @@ pub fn Refusal.reason(self) -> error.Sentence {
     :malformed(:no_exons) => "A model needs an exon."
     :malformed(:mixed_strands) => "The exons have to be on one strand."
     :malformed(:overlap(position)) => "Two exons overlap at position {position}."
-    :too_long => "A model may have at most {max_coding_length} coding bases."
+    :too_long => "A model may have at most {max_coding_length_per_model} coding bases."
     :no_reference => "There's no such version of that reference."
   }
+}
+
+// Only some have a code of their own.
+pub fn Refusal.code(self, otherwise: error.Sentence = "") -> error.Sentence {
+  if self is :no_reference { "no_reference" } else { otherwise }
 }
 
 // A model and its verdict. Only `check` makes one, and nothing else can be saved.
@@ -74,7 +79,7 @@ pub fn check(edit tx: Tx, new: Submission, transcript: Text?) -> Checked {
   }
 
   model = Transcript(new.exons) catch e { fail Refusal.malformed(e) }
-  if model.coding_length() > max_coding_length { fail Refusal.too_long }
+  if model.coding_length() > max_coding_length_per_model { fail Refusal.too_long }
 
   excerpt = references.fetch_excerpt(edit tx, model, new.reference, new.version)
     else fail Refusal.no_reference
@@ -191,8 +196,7 @@ fn submit(member: Member, edit tx: Tx, new: Submission) -> http.Noted<db.NoNote,
   }
 
   checked = check(edit tx, new, transcript: none) catch Refusal(refusal) {
-    code: error.Sentence = if refusal is :no_reference { "no_reference" } else { "" }
-    fail error.bad_request(refusal.reason(), code)
+    fail error.bad_request(refusal.reason(), refusal.code())
   }
 
   http.Noted { note: (), reply: save(member, edit tx, checked) }
