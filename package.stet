@@ -13,5 +13,5 @@ limits src/main.stet
 
   // A route reads through sessions.snapshot, which shows nothing to a sign-in that has ended. The
   // library takes its own, to admit a caller and for a submission's reply.
-  only src/sessions, src/rechecks, src/models, deps/server may use db.snapshot
+  only src/sessions, src/rechecks, src/submissions, deps/server may use db.snapshot
   nobody may use verbs.Verbs.query, db.one, db.all, db.find, db.page

@@ -12,6 +12,7 @@ import ./gff3
 import ./models { Checked, Refusal, Submission }
 import ./parameters
 import ./references { Upload, Version }
+import ./saving
 import ./sessions
 import ./transcript { Exon }
 import ./turns
@@ -169,7 +170,7 @@ fn preview(member: Member, edit tx: Tx, candidates: [Candidate]) -> List<Outcome
 // Returns none, and saves nothing, if an upload that they were checked against is no longer on
 // offer.
 fn save_all(member: Member, edit tx: Tx, checked: CheckedFile) -> List<Outcome>? {
-  claim before models.save_all(_, _, _) {
+  claim before saving.save_all(_, _, _) {
     any references.hold(_, uploads, _) returned true { uploads == checked.against }
   }
 
@@ -178,7 +179,7 @@ fn save_all(member: Member, edit tx: Tx, checked: CheckedFile) -> List<Outcome>?
 
   var outcomes = preview(member, edit tx, checked.candidates)
   places = List.filled_by(outcomes.size, i => i).filter(i => not outcomes[i].unchanged)
-  ids = models.save_all(member, edit tx, places.map(i => checked.candidates[i].checked))
+  ids = saving.save_all(member, edit tx, places.map(i => checked.candidates[i].checked))
   for i, place in places { outcomes[place].id = ids[i] }
 
   outcomes
@@ -216,7 +217,7 @@ fn is_parameter(name: Str) -> Bool { name is "version" | "dry_run" }
 
 fn run(member: Member, request: Request, options: Options, file: [u8]) -> List<Outcome> {
   // **Looking saves nothing.**
-  claim if options.dry_run is :yes { models.save never called and models.save_all never called }
+  claim if options.dry_run is :yes { saving.save never called and saving.save_all never called }
 
   reading = request.compute(() => Frozen.of(read_file(file)))
 

@@ -17,14 +17,15 @@ import server/session_sql
 import ./access
 import ./database { accounts }
 import ./imports
-import ./models
 import ./people
 import ./projects
 import ./rechecks
+import ./references
+import ./saving
 import ./search
 import ./sessions
+import ./submissions
 import ./uploads
-import ./references
 
 // The library knows a role by its number. Everyone else has 0.
 const admin_role = 1
@@ -33,18 +34,18 @@ const admin_role = 1
 claim never uses access.editable_references except [uploads.add_version, uploads.withdraw]
 claim never uses access.lockable_references except [references.hold]
 
-// No route can add a model without the claims on `check` and `save`.
-claim never uses access.own_models except [models.save, models.save_all]
+// No route can add a model without the claims on `models.check` and on one of these two.
+claim never uses access.own_models except [saving.save, saving.save_all]
 
 // An import learns only which of the caller's own models its file repeats.
 claim never uses access.own_earlier_models except [imports.find_unchanged]
 
-// A new route that shows models has to be listed here. Have it call `models.confirm_visible`, as
-// these do, apart from the last, which shows the caller what they've just submitted.
+// A new route that shows models has to be listed here. Have it call `visibility.confirm_visible`,
+// as these do, apart from the last, which shows the caller what they've just submitted.
 claim never uses access.visible_models except [
   search.search_models,
-  models.show,
-  models.show_submitted,
+  submissions.show,
+  submissions.show_submitted,
 ]
 
 fn add_routes(edit router: http.Router<Text>, local: Zone) {
@@ -52,7 +53,7 @@ fn add_routes(edit router: http.Router<Text>, local: Zone) {
   sessions.add_routes(edit router)
   projects.add_routes(edit router)
   uploads.add_routes(edit router)
-  models.add_routes(edit router)
+  submissions.add_routes(edit router)
   imports.add_routes(edit router)
   search.add_routes(edit router)
   router.background(() => rechecks.start_each_night(local))

@@ -10,10 +10,10 @@ import server/members_sql
 import server/owned
 import server/verbs { Verbs }
 import ./access
-import ./models { Summary }
 import ./parameters
 import ./sessions
 import ./verdict { ErrorKind, Status }
+import ./visibility { Summary }
 
 pub fn add_routes(edit router: http.Router<Text>) { router.read("GET /models", search_models) }
 
@@ -104,7 +104,7 @@ fn search_models(
   // **No model from a project that the caller doesn't belong to,** whatever the query returns.
   claim if succeeds {
     any access.memberships_among(_, _, _) returned memberships {
-      every model in result.items { models.may_see(caller.owner().id, memberships, model) }
+      every model in result.items { visibility.may_see(caller.owner().id, memberships, model) }
     }
   }
 
@@ -119,7 +119,7 @@ fn search_models(
   query = db_query.build("models", filter, newest_first, _ => searchable_models(me))
   sessions.snapshot(caller, request, tx => {
     page = query.page_in<Summary>(edit tx, paging.page())
-    models.confirm_visible(edit tx, me, page.items)
+    visibility.confirm_visible(edit tx, me, page.items)
     page
   })
 }
