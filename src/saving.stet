@@ -2,7 +2,6 @@
 import json { AsText }
 import sql { Row }
 import server/db { Tx }
-import server/db_group
 import ./access { Member }
 import ./models { Checked }
 import ./transcript { Exon }
@@ -46,6 +45,15 @@ fn new_row(id: Int, member: Member, model: Checked) -> NewModel {
   }
 }
 
+// They're in ascending order.
+fn reserve_ids(edit tx: Tx, count: Size) -> List<Int> {
+  tx.execute_all<Int>("select nextval('model_id_seq') from generate_series(1, {count})")
+}
+
+// ## One model, or a file's
+// Both hold their annotator's seat until the commit. A removal waits for that, so neither may hold
+// it while it waits for a withdrawal, which can take minutes.
+
 // Returns the new model's id. A rejected model is saved too, so that curators can find it.
 pub fn save(member: Member, edit tx: Tx, model: Checked) -> Int {
   // **The row is what was checked, with its verdict.**
@@ -56,7 +64,7 @@ pub fn save(member: Member, edit tx: Tx, model: Checked) -> Int {
   // **A removal can't come between this and the commit.**
   claim if succeeds { access.hold_seat(_, member) returned _ }
 
-  id = db_group.next_id(edit tx, "model (id)")
+  id = reserve_ids(edit tx, 1)[0]
   tx.insert(access.own_models(member), new_row(id, member, model))
 
   // This comes last, since the insert may have to wait for a withdrawal.
@@ -64,7 +72,8 @@ pub fn save(member: Member, edit tx: Tx, model: Checked) -> Int {
   id
 }
 
-// Like `save`, in a few round trips for thousands. Their ids are in ascending order.
+// Like `save`, in a few round trips for thousands. Their ids are in ascending order. Call
+// `references.hold` on their versions first.
 pub fn save_all(member: Member, edit tx: Tx, models: [Checked]) -> List<Int> {
   // **Each row is what was checked, with its own verdict.**
   claim before db.Tx.insert_all<access.Models, sql.OneOwner, NewModel>(_, _, items, _) {
@@ -74,8 +83,11 @@ pub fn save_all(member: Member, edit tx: Tx, models: [Checked]) -> List<Int> {
   // **A removal can't come between this and the commit.**
   claim if succeeds { access.hold_seat(_, member) returned _ }
 
-  ids = tx.execute_all<Int>("select nextval('model_id_seq') from generate_series(1, {models.size})")
+  ids = reserve_ids(edit tx, models.size)
   rows = List.filled_by(models.size, i => new_row(ids[i], member, models[i]))
+
+  // This can come first, since no withdrawal can be in the insert's way. And it has to, since
+  // `member` is from an earlier transaction, and the insert would fail if their role has changed.
   held = access.hold_seat(edit tx, member)
   _ = tx.insert_all(access.own_models(held), rows)
   ids
