@@ -46,7 +46,17 @@ fn read_file(file: [u8]) -> Reading {
   }
 }
 
-data Candidate { draft: Draft, checked: Checked }
+// If it's rejected, `line` is that of the exon which its rejection names.
+data Candidate { checked: Checked, line: Int? }
+
+fn Candidate.transcript(self) -> Text {
+  @checked.transcript else panic("an imported model has a transcript")
+}
+
+fn line_of(draft: Draft, rejection: Rejection) -> Int {
+  at = draft.exons.find_where(exon => exon.start == rejection.start)
+  draft.lines[at else panic("a rejection names one of its model's exons")]
+}
 
 fn check_draft(edit tx: Tx, draft: Draft, version: Version) -> Candidate {
   // **The verdict is a submission's,** on the draft's exons against that version of its reference.
@@ -60,12 +70,17 @@ fn check_draft(edit tx: Tx, draft: Draft, version: Version) -> Candidate {
     }
   }
 
+  // The draft isn't kept, so the reply takes its names from what was checked.
+  claim if succeeds {
+    result.checked.gene == draft.gene and result.checked.transcript == draft.transcript
+  }
+
   new = Submission { gene: draft.gene, reference: draft.reference, version, exons: draft.exons }
   checked = models.check(edit tx, new, draft.transcript) catch Refusal(refusal) {
     fail refuse_at(draft.lines[0], refusal.reason(), refusal.code(otherwise: "bad_gff3"))
   }
 
-  Candidate { draft, checked }
+  Candidate { checked, line: checked.verdict.rejection.map(why => line_of(draft, why)) }
 }
 
 data CheckedFile { candidates: List<Candidate>, against: List<Upload> }
@@ -86,7 +101,7 @@ data Earlier is Row { place: Int, id: Int, gene: Text, version: Int, exons: AsTe
 // candidate's `place`. One with another number of exons is left out, so that no more are fetched
 // than the file has.
 fn find_latest(member: Member, edit tx: Tx, candidates: [Candidate]) -> List<Earlier> {
-  transcripts = candidates.map(new => new.draft.transcript)
+  transcripts = candidates.map(new => new.transcript())
   names = candidates.map(new => new.checked.reference)
   sizes = candidates.map(new => Int(new.checked.exons.size))
   tx.all<Earlier>("""
@@ -143,11 +158,6 @@ data Outcome is Json {
 
 data Report is Json { accepted: Int, rejected: Int, unchanged: Int, models: List<Outcome> }
 
-fn line_of(draft: Draft, rejection: Rejection) -> Int {
-  at = draft.exons.find_where(exon => exon.start == rejection.start)
-  draft.lines[at else panic("a rejection names one of its model's exons")]
-}
-
 // Says what would become of each, so only those that are unchanged have an id. They have the same
 // exons on the same version as when they were saved, and so the same verdict.
 fn preview(member: Member, edit tx: Tx, candidates: [Candidate]) -> List<Outcome> {
@@ -157,11 +167,11 @@ fn preview(member: Member, edit tx: Tx, candidates: [Candidate]) -> List<Outcome
     (id, judged) = (ids[i], new.checked.verdict)
     Outcome {
       id,
-      gene: new.draft.gene,
-      transcript: new.draft.transcript,
+      gene: new.checked.gene,
+      transcript: new.transcript(),
       status: judged.status,
       rejection: judged.rejection,
-      line: judged.rejection.map(rejection => line_of(new.draft, rejection)),
+      line: new.line,
       unchanged: id is not none,
     }
   })
