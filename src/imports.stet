@@ -1,4 +1,5 @@
-// Importing a GFF3 file. Each model is checked and saved by the same functions as a submission.
+// Importing a GFF3 file. Its models are checked in one snapshot, each by the same function as a
+// submission. A later transaction compares them with what's saved, and saves the new ones together.
 import error
 import json { AsText, Json }
 import sql { Row }
@@ -85,12 +86,14 @@ fn check_draft(edit tx: Tx, draft: Draft, version: Version) -> Candidate {
 
 data CheckedFile { candidates: List<Candidate>, against: List<Upload> }
 
-fn check_all(edit tx: Tx, reading: Reading, version: Version) -> CheckedFile {
-  candidates = reading.drafts.map(draft => check_draft(edit tx, draft, version))
-  if reading.flawed is some(model) { fail refuse_at(model.line, "{model.flaw.words}") }
+fn check_all(member: Member, request: Request, reading: Reading, version: Version) -> CheckedFile {
+  sessions.snapshot(member.caller, request, tx => {
+    candidates = reading.drafts.map(draft => check_draft(edit tx, draft, version))
+    if reading.flawed is some(model) { fail refuse_at(model.line, "{model.flaw.words}") }
 
-  names = candidates.map(new => new.checked.reference)
-  CheckedFile { candidates, against: references.find_uploads(edit tx, names, version) }
+    names = candidates.map(new => new.checked.reference)
+    CheckedFile { candidates, against: references.find_uploads(edit tx, names, version) }
+  })
 }
 
 // ## Comparing with what's saved
@@ -144,7 +147,7 @@ pub fn find_unchanged(member: Member, edit tx: Tx, candidates: [Candidate]) -> L
   ids
 }
 
-// ## Saving and replying
+// ## The reply
 
 data Outcome is Json {
   id: Int?,
@@ -158,9 +161,9 @@ data Outcome is Json {
 
 data Report is Json { accepted: Int, rejected: Int, unchanged: Int, models: List<Outcome> }
 
-// Says what would become of each, so only those that are unchanged have an id. They have the same
-// exons on the same version as when they were saved, and so the same verdict.
-fn preview(member: Member, edit tx: Tx, candidates: [Candidate]) -> List<Outcome> {
+// Only those that are unchanged have an id yet. They have the same exons on the same version as
+// when they were saved, and so the same verdict.
+fn outcomes_before_saving(member: Member, edit tx: Tx, candidates: [Candidate]) -> List<Outcome> {
   ids = find_unchanged(member, edit tx, candidates)
   List.filled_by(candidates.size, i => {
     new = candidates[i]
@@ -177,41 +180,30 @@ fn preview(member: Member, edit tx: Tx, candidates: [Candidate]) -> List<Outcome
   })
 }
 
-// Returns none, and saves nothing, if an upload that they were checked against is no longer on
-// offer.
-fn save_all(member: Member, edit tx: Tx, checked: CheckedFile) -> List<Outcome>? {
+// ## Saving
+
+// With `:upload_gone`, a version that the file was checked against has been withdrawn, or is being.
+type Attempt = saved(List<Outcome>) | not_my_turn | upload_gone
+
+// Ending a sign-in waits for each of that person's transactions that has begun. So this waits for
+// neither its turn nor a withdrawal, and only an import that's saving is ever in the way.
+fn try_to_save(member: Member, edit tx: Tx, checked: CheckedFile) -> Attempt {
   claim before saving.save_all(_, _, _) {
     any references.hold(_, uploads, _) returned true { uploads == checked.against }
   }
 
-  // A withdrawal can take minutes, which is too long to hold their sign-in.
-  if not references.hold(edit tx, checked.against, :skip) { return none }
+  if not turns.try_import_turn(edit tx, member.account().id) { return :not_my_turn }
+  if not references.hold(edit tx, checked.against, :skip) { return :upload_gone }
 
-  var outcomes = preview(member, edit tx, checked.candidates)
+  var outcomes = outcomes_before_saving(member, edit tx, checked.candidates)
   places = List.filled_by(outcomes.size, i => i).filter(i => not outcomes[i].unchanged)
   ids = saving.save_all(member, edit tx, places.map(i => checked.candidates[i].checked))
   for i, place in places { outcomes[place].id = ids[i] }
 
-  outcomes
+  :saved(outcomes)
 }
 
-// Ending a sign-in waits for each of that person's transactions that has begun. So an import waits
-// for its turn between transactions, and only the one that's saving is ever in the way.
-fn save_in_turn(member: Member, checked: CheckedFile) -> List<Outcome>? {
-  loop {
-    // If these were serializable, large imports would conflict even in different projects.
-    turn = db.read_committed(tx => {
-      if turns.try_import_turn(edit tx, member.account().id) {
-        some(save_all(member, edit tx, checked))
-      } else {
-        none
-      }
-    })
-
-    if turn is some(saved) { return saved }
-    _ = tasks.sleep(pause)
-  }
-}
+// ## The route
 
 // A Bool would also take "1", "on" and "yes", and take an empty value for false.
 type YesOrNo = yes | no
@@ -230,19 +222,23 @@ fn run(member: Member, request: Request, options: Options, file: [u8]) -> List<O
   claim if options.dry_run is :yes { saving.save never called and saving.save_all never called }
 
   reading = request.compute(() => Frozen.of(read_file(file)))
+  var checked = check_all(member, request, reading, options.version)
+  if options.dry_run is :yes {
+    return sessions.snapshot(member.caller, request, tx => {
+      outcomes_before_saving(access.admit_again(edit tx, member), edit tx, checked.candidates)
+    })
+  }
 
-  // It only goes around again if the admin withdraws one of the file's references meanwhile.
   loop {
-    checked =
-      sessions.snapshot(member.caller, request, tx => check_all(edit tx, reading, options.version))
-    if options.dry_run is :yes {
-      return sessions.snapshot(member.caller, request, tx => {
-        preview(access.admit_again(edit tx, member), edit tx, checked.candidates)
-      })
+    // If these were serializable, large imports would conflict even in different projects.
+    match db.read_committed(tx => try_to_save(member, edit tx, checked)) {
+      :saved(outcomes) => return outcomes
+      :not_my_turn => _ = tasks.sleep(pause)
+      :upload_gone => {
+        _ = tasks.sleep(pause)
+        checked = check_all(member, request, reading, options.version)
+      }
     }
-
-    if save_in_turn(member, checked) is some(outcomes) { return outcomes }
-    _ = tasks.sleep(pause)
   }
 }
 
