@@ -20,46 +20,25 @@ import urllib.parse
 
 sys.dont_write_bytecode = True
 sys.path.append(str(pathlib.Path(__file__).parent.parent / "test"))
-from harness import server
+from harness import PORT, Client, new_project, server, sign_in
 
-PORT, NEAR = int(os.environ["PORT"]), os.environ["DATABASE_URL"]
+NEAR = os.environ["DATABASE_URL"]
 PROXY_PORT, MODELS = PORT + 9, 5_000
 pool, numbers = concurrent.futures.ThreadPoolExecutor(1_100), itertools.count()
 
 
-def send(token, method, path, body=None, copy=0):
-    headers = {"authorization": f"Bearer {token}"} if token else {}
-    if isinstance(body, dict):
-        body, headers["content-type"] = json.dumps(body), "application/json"
-    with contextlib.closing(http.client.HTTPConnection("127.0.0.1", PORT + copy, 600)) as link:
-        link.request(method, path, body, headers)
-        reply = link.getresponse()
-        return reply.status, json.loads(reply.read() or "null")
-
-
-def expect_within(limit, status, token, method, path, body=None):
+def expect_within(limit, status, client, method, path, body=None):
     began = time.monotonic()
-    reply = send(token, method, path, body)
+    reply = client.call(method, path, body)
     took = time.monotonic() - began
     print(f"  {method} {path.split('/')[-1]}: {reply[0]} in {took:.2f} s", flush=True)
     assert reply[0] == status and took < limit, reply
 
 
-def sign_in(name):
-    return send("", "POST", "/sessions", {"name": name, "password": f"password of {name}"})[1]["token"]
-
-
 def join(name):
-    code = send(admin, "POST", "/invitations", {"name": name})[1]["code"]
-    send("", "POST", "/invitations/accept", {"code": code, "password": f"password of {name}"})
+    code = admin.call("POST", "/invitations", {"name": name})[1]["code"]
+    Client().call("POST", "/invitations/accept", {"code": code, "password": f"password of {name}"})
     return sign_in(name)
-
-
-def new_project(curator, *annotators):
-    project = "/projects/" + send(curator, "POST", "/projects", {"name": "Wheat"})[1]["id"]
-    for name in annotators:
-        assert send(curator, "PUT", f"{project}/members/{name}", {"role": "annotator"})[0] == 204
-    return project
 
 
 def gff3_lines(exon_count):
@@ -70,9 +49,9 @@ def gff3_lines(exon_count):
 LARGE, VERY_LARGE = gff3_lines(5), gff3_lines(20)
 
 
-def import_new(token, project, lines, copy=0):
+def import_new(client, project, lines, copy=0):
     file = lines.replace("@", f"t{next(numbers)}")
-    return send(token, "POST", f"{project}/imports?version=1", file, copy)[0]
+    return client.call("POST", f"{project}/imports?version=1", file, copy)[0]
 
 
 def ask_database(query):
@@ -84,7 +63,7 @@ def count_saved(project):
 
 
 def wait_until_saving(running):
-    """Only a transaction that's saving models locks their table for writing, or their reference."""
+    """Looks for the lock on its reference, which an import holds only while it's saving."""
     query = """select count(*) from pg_locks where relation = 'reference'::regclass
       and mode = 'RowShareLock'"""
     while not ask_database(query):
@@ -122,14 +101,14 @@ def copies(count, database=NEAR):
         yield
 
 
-def cut_off_constant_imports(token, projects, copy_count, after, cut_off, refusal):
+def cut_off_constant_imports(client, projects, copy_count, after, cut_off, refusal):
     """Keeps four very large imports going on each copy, until each is refused."""
     is_over = threading.Event()
 
     def keep_importing(number):
         project, statuses = projects[number % len(projects)], [200]
         while statuses[-1] == 200 and not is_over.is_set():
-            statuses.append(import_new(token, project, VERY_LARGE, number // 4))
+            statuses.append(import_new(client, project, VERY_LARGE, number // 4))
         return statuses[1:]
 
     running = [pool.submit(keep_importing, number) for number in range(4 * copy_count)]
@@ -151,7 +130,7 @@ def ending_a_sign_in():
             end = lambda: expect_within(10, 204, cy, "DELETE", "/sessions/others")
             cut_off_constant_imports(lab, projects, 4, 20, end, 401)
             for copy in range(4):
-                assert [send(who, "GET", "/models", copy=copy)[0] for who in (lab, cy)] == [401, 200]
+                assert [who.call("GET", "/models", copy=copy)[0] for who in (lab, cy)] == [401, 200]
 
 
 def removing_an_importer():
@@ -159,7 +138,7 @@ def removing_an_importer():
         project = new_project(ann, "cy")
         remove = lambda: expect_within(10, 204, ann, "DELETE", f"{project}/members/cy")
         cut_off_constant_imports(cy, [project], 2, 8, remove, 404)
-        assert send(ann, "PUT", f"{project}/members/cy", {"role": "annotator"})[0] == 204
+        assert ann.call("PUT", f"{project}/members/cy", {"role": "annotator"})[0] == 204
 
 
 def one_distant_import():
@@ -168,9 +147,9 @@ def one_distant_import():
             lab, project = sign_in("cy"), new_project(ann, "cy", "di")
             running = pool.submit(import_new, lab, project, LARGE)
             wait_until_saving(running) if is_saving else time.sleep(3)
-            token = {"others": cy, "current": lab, "di": ann}[change]
+            client = {"others": cy, "current": lab, "di": ann}[change]
             path = f"{project}/members/di" if change == "di" else f"/sessions/{change}"
-            expect_within(10, 204, token, "DELETE", path)
+            expect_within(10, 204, client, "DELETE", path)
             saved = MODELS if change == "di" else count_saved(project)
             assert (running.result(), count_saved(project)) == (200 if saved else 401, saved)
 
@@ -184,12 +163,12 @@ def adding_members():
             running = pool.submit(import_new, cy, project, LARGE)
             wait_until_saving(running)
             paths = [f"{project}/members/student{i % 20}" for i in range(count)]
-            additions = [pool.submit(send, ann, "PUT", path, {"role": "annotator"}) for path in paths]
+            additions = [pool.submit(ann.call, "PUT", path, {"role": "annotator"}) for path in paths]
             time.sleep(0.1)
             expect_within(1, 200, di, "GET", "/models")
             expect_within(1, 201, di, "POST", f"{own_project}/models", model)
             assert {one.result()[0] for one in additions} == {204} and running.result() == 200
-            assert len(send(ann, "GET", f"{project}/members")[1]["items"]) == 22
+            assert len(ann.call("GET", f"{project}/members")[1]["items"]) == 22
 
 
 def stale_statistics():
@@ -207,7 +186,7 @@ def stale_statistics():
 distant = run_proxy()
 with copies(1):
     admin = sign_in("admin")
-    assert send(admin, "PUT", "/references/big/1", "GCC" * 9_000_000)[0] == 201
+    assert admin.call("PUT", "/references/big/1", "GCC" * 9_000_000)[0] == 201
     ann, cy, di, *_ = map(join, ["ann", "cy", "di"] + [f"student{i}" for i in range(20)])
 
 # A search that finds little reads every model, so it's timed before the others have saved theirs.

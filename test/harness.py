@@ -1,33 +1,50 @@
 """What the scripts share: running the built server, calling it, and making up models."""
 import contextlib
+import http.client
 import json
 import os
 import random
 import subprocess
 import time
-import urllib.error
 import urllib.request
 
+PORT = int(os.environ["PORT"])
 rng = random.Random(1)
-token = ""
 
 
-def call(method, path, body=None):
-    headers = {"authorization": f"Bearer {token}"} if token else {}
-    if isinstance(body, dict):
-        body, headers["content-type"] = json.dumps(body).encode(), "application/json"
-    request = urllib.request.Request(os.environ["URL"] + path, body, headers, method=method)
-    try:
-        with urllib.request.urlopen(request, timeout=300) as reply:
+class Client:
+    """One sign-in, or a stranger if it has no token. Several threads may use it at once."""
+
+    def __init__(self, token=""):
+        self.token = token
+
+    def call(self, method, path, body=None, copy=0):
+        """Returns the status and the JSON of that copy's reply."""
+        headers = {"authorization": f"Bearer {self.token}"} if self.token else {}
+        if isinstance(body, dict):
+            body, headers["content-type"] = json.dumps(body), "application/json"
+        with contextlib.closing(http.client.HTTPConnection("127.0.0.1", PORT + copy, 300)) as link:
+            link.request(method, path, body.encode() if isinstance(body, str) else body, headers)
+            reply = link.getresponse()
             return reply.status, None if reply.status == 204 else json.load(reply)
-    except urllib.error.HTTPError as refusal:
-        return refusal.code, json.load(refusal)
+
+    def succeed(self, method, path, body=None):
+        status, reply = self.call(method, path, body)
+        assert status in (200, 201), (method, path, status, reply)
+        return reply
 
 
-def succeed(method, path, body=None):
-    status, reply = call(method, path, body)
-    assert status in (200, 201), (method, path, status, reply)
-    return reply
+def sign_in(name):
+    given = {"name": name, "password": f"password of {name}"}
+    return Client(Client().succeed("POST", "/sessions", given)["token"])
+
+
+def new_project(curator, *annotators):
+    """Returns the new project's path."""
+    project = "/projects/" + curator.succeed("POST", "/projects", {"name": "Wheat"})["id"]
+    for name in annotators:
+        assert curator.call("PUT", f"{project}/members/{name}", {"role": "annotator"})[0] == 204
+    return project
 
 
 def wait_until(is_done):
@@ -46,7 +63,7 @@ def is_up(port):
 def server(night_begins_at, copy=0):
     # A zone whose clocks show 02:00 at that time.
     west = (int(night_begins_at) - 2 * 3600) % 86400
-    port = int(os.environ["PORT"]) + copy
+    port = PORT + copy
     settings = {
         "PORT": str(port),
         "TZ": f"LAB{west // 3600}:{west // 60 % 60:02}:{west % 60:02}",
@@ -59,13 +76,6 @@ def server(night_begins_at, copy=0):
             yield
         finally:
             process.terminate()
-
-
-def start_project():
-    """Signs in as the admin for all later calls, and returns a new project's id."""
-    global token
-    token = succeed("POST", "/sessions", {"name": "admin", "password": "password of admin"})["token"]
-    return succeed("POST", "/projects", {"name": "Wheat"})["id"]
 
 
 def make_exons(start, lengths, strand, slip_rate=0):

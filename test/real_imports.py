@@ -6,7 +6,7 @@ import sys
 import time
 
 sys.dont_write_bytecode = True
-from harness import call, make_exons, random_bases, rng, server, start_project, succeed
+from harness import make_exons, new_project, random_bases, rng, server, sign_in
 
 MAX_FILE = 20_000_000
 
@@ -24,20 +24,21 @@ def cds_lines(models):
 
 
 def send_file(project, text, query="version=1"):
-    return call("POST", f"/projects/{project}/imports?{query}", text.encode())
+    return admin.call("POST", f"{project}/imports?{query}", text)
 
 
 def compare_with_submissions(project, models):
     """Submits each model alone, imports them all, and returns the kinds of error that they had."""
     named = {"gene": "Ppd1", "reference": "chr1", "version": 1}
-    submitted = [succeed("POST", f"/projects/{project}/models", named | {"exons": e}) for e in models]
+    submitted = [admin.succeed("POST", f"{project}/models", named | {"exons": e}) for e in models]
     lines = cds_lines(models)
     _, reply = send_file(project, "".join(lines))
     order = dict.fromkeys(line.split("=")[1].strip() for line in lines)
     assert [model["transcript"] for model in reply["models"]] == list(order)
     assert all(a["id"] < b["id"] for a, b in zip(reply["models"], reply["models"][1:]))
     for model in reply["models"]:
-        alone, stored = submitted[int(model["transcript"])], succeed("GET", f"/models/{model['id']}")
+        alone = submitted[int(model["transcript"])]
+        stored = admin.succeed("GET", f"/models/{model['id']}")
         assert stored["exons"] == alone["exons"]
         for field in "status", "rejection":
             assert model.get(field) == stored.get(field) == alone.get(field), (model, alone)
@@ -87,8 +88,9 @@ for _ in range(600):
     models.append(make_exons(start, lengths, rng.choice("+-"), slip_rate=0.1))
 
 with server(night_begins_at=time.time() + 12 * 3600):
-    project = start_project()
-    succeed("PUT", "/references/chr1/1", reference)
+    admin = sign_in("admin")
+    project = new_project(admin)
+    admin.succeed("PUT", "/references/chr1/1", reference)
     assert len(compare_with_submissions(project, models)) == 5
     import_largest(project)
     import_awkward(project)

@@ -9,7 +9,7 @@ import sys
 import time
 
 sys.dont_write_bytecode = True
-from harness import call, make_exons, random_bases, rng, server, start_project, succeed, wait_until
+from harness import make_exons, new_project, random_bases, rng, server, sign_in, wait_until
 
 MAX_BASES = 256_000_000
 PAIRS = dict(zip("ACGT", "TGCA"))
@@ -73,15 +73,16 @@ for _ in range(600):
     models.append(make_exons(len(clear) + rng.randrange(49_000), lengths, rng.choice("+-")))
 
 with server(night_begins_at=time.time() + 12 * 3600):
-    project = start_project()
-    stored = succeed("PUT", "/references/chr1/1", as_fasta(first))
+    admin = sign_in("admin")
+    project = new_project(admin)
+    stored = admin.succeed("PUT", "/references/chr1/1", as_fasta(first))
     assert stored["md5"] == hashlib.md5(first.upper()).hexdigest()
-    assert call("PUT", "/references/chr1/2", second + b"A")[0] == 413
-    assert succeed("PUT", "/references/chr1/2", as_fasta(second))["length"] == MAX_BASES
+    assert admin.call("PUT", "/references/chr1/2", second + b"A")[0] == 413
+    assert admin.succeed("PUT", "/references/chr1/2", as_fasta(second))["length"] == MAX_BASES
 
     def submit(exons, gene="Ppd1"):
         model = {"gene": gene, "reference": "chr1", "version": 1, "exons": exons}
-        return call("POST", f"/projects/{project}/models", model)
+        return admin.call("POST", f"{project}/models", model)
 
     assert submit(make_exons(1, [3] * 5_001, "+"))[0] == 400
     saved = [submit(exons)[1] for exons in models]
@@ -96,16 +97,16 @@ tonight = time.time() + 5
 with server(tonight), server(tonight, copy=1):
     for model, exons in zip(saved, models):
         path = f"/models/{model['id']}"
-        wait_until(lambda: "recheck" in succeed("GET", path))
-        now = succeed("GET", path)
+        wait_until(lambda: "recheck" in admin.succeed("GET", path))
+        now = admin.succeed("GET", path)
         agrees(now.pop("recheck"), exons, second)
         assert now == model
 
     rechecked = "/models?gene=Huge&recheck_status=accepted&limit=100"
-    wait_until(lambda: len(succeed("GET", rechecked)["items"]) == 100)
+    wait_until(lambda: len(admin.succeed("GET", rechecked)["items"]) == 100)
 
-    assert call("DELETE", "/references/chr1/1")[1]["code"] == "version_in_use"
-    assert call("DELETE", "/references/chr1/2")[0] == 204
-    assert succeed("GET", "/references")["items"] == [stored]
-    assert succeed("GET", rechecked)["items"] == []
-    assert all(succeed("GET", f"/models/{model['id']}") == model for model in saved)
+    assert admin.call("DELETE", "/references/chr1/1")[1]["code"] == "version_in_use"
+    assert admin.call("DELETE", "/references/chr1/2")[0] == 204
+    assert admin.succeed("GET", "/references")["items"] == [stored]
+    assert admin.succeed("GET", rechecked)["items"] == []
+    assert all(admin.succeed("GET", f"/models/{model['id']}") == model for model in saved)
